@@ -1,0 +1,76 @@
+// The land below the sky: a row of plots, each with a cover and a height.
+import ./grid { Column }
+
+pub const plot_count = 16
+pub const plot_width = grid.columns / plot_count
+const max_height = 3
+const rows_per_height = 2
+
+pub type PlotIndex = Int where 0 <= it < plot_count
+pub type Height = Int where 0 <= it <= max_height
+
+// How many rows of a column are earth.
+pub type Elevation = Int where 0 <= it <= max_height * rows_per_height
+
+pub table Cover | title: Str {
+  meadow        | "meadow"
+  field         | "dark field"
+  pond          | "pond"
+  garden        | "garden"
+}
+
+// Water doesn't stay on a hill.
+pub data Plot { cover: Cover = :meadow, height: Height = 0 } where cover != :pond or height == 0
+
+// What the player can do to a plot.
+pub type Work = sow_meadow | plow_field | dig_pond | raise | lower
+
+// Returns the plot as this work leaves it.
+pub fn Plot.after(self, work: Work) -> Plot {
+  // No work makes or destroys a garden.
+  claim (result.cover == :garden) == (@cover == :garden)
+
+  if @cover == :garden { return self }
+  match work {
+    :sow_meadow => Plot { cover: :meadow, height: @height }
+    :plow_field => Plot { cover: :field, height: @height }
+    :dig_pond => Plot { cover: :pond, height: 0 }
+    :raise => Plot {
+      cover: if @cover == :pond { :meadow } else { @cover },
+      height: min(@height + 1, max_height),
+    }
+    :lower => Plot { cover: @cover, height: max(@height - 1, 0) }
+  }
+}
+
+pub fn Plot.title(self) -> Text {
+  match @height {
+    0 => "{@cover.title}"
+    1 => "{@cover.title} on a low hill"
+    2 => "{@cover.title} on a hill"
+    else => "{@cover.title} on a high hill"
+  }
+}
+
+pub data Ground { plots: [Plot; plot_count] = [Plot {}; plot_count] }
+
+pub fn plot_of(column: Column) -> PlotIndex { column / plot_width }
+
+pub fn Ground.work_on(edit self, index: PlotIndex, work: Work) {
+  @plots[index] = @plots[index].after(work)
+}
+
+pub fn Ground.cover(self, column: Column) -> Cover { @plots[plot_of(column)].cover }
+
+// A hill slopes down to a lower neighbor within its own plot, so that a pond beside it stays level.
+pub fn Ground.elevation(self, column: Column) -> Elevation {
+  index = plot_of(column)
+  offset = column % plot_width
+  is_west_half = offset < plot_width / 2
+  neighbor = (if is_west_half { index - 1 } else { index + 1 }).floor_mod(plot_count)
+  from_edge = if is_west_half { offset + 1 } else { plot_width - offset }
+
+  top = @plots[index].height * rows_per_height
+  foot = min(@plots[neighbor].height * rows_per_height, top)
+  foot + ((top - foot) * from_edge).ceil_div(plot_width / 2)
+}
