@@ -74,3 +74,11 @@ pub fn Ground.elevation(self, column: Column) -> Elevation {
   foot = min(@plots[neighbor].height * rows_per_height, top)
   foot + ((top - foot) * from_edge).ceil_div(plot_width / 2)
 }
+
+pub type Terrain = [Elevation; grid.columns]
+
+pub fn Ground.terrain(self) -> Terrain {
+  var terrain: Terrain = [0; grid.columns]
+  for column in 0..grid.columns { terrain[column] = @elevation(column) }
+  terrain
+}

@@ -1,0 +1,144 @@
+// How the air moves. Distances are in cells, and times are in steps of the simulation.
+//
+// The wind is kept as its spin (vorticity) at the cells' corners. Where lighter air is beside
+// heavier air, the corner between them gains spin, which lifts the one and lowers the other.
+// Nothing else drives it. The spin gives a stream function, and the flow through a cell's side is
+// the difference between that function's values at the side's two ends, so air never piles up
+// anywhere.
+import ./air
+import ./grid { Column, Row, cell_at, columns, east_of, rows, west_of }
+import ./ground { Terrain }
+
+// A corner has the number of the cell to its northeast. There's one more row of them along the top.
+const corner_count = columns * (rows + 1)
+
+// This is gravity, for cells of 200 m and steps of 5 s.
+const lift_per_degree = 0.0041
+
+// The share of its spin that the air loses in each step.
+const drag = 0.003
+
+// Waves would bounce off the top of the slice, so the rows there soak them up.
+const sponge_rows = 5
+const sponge_drag = 0.012
+
+// Each step starts from the last one's stream function, so a few sweeps are enough to update it.
+const sweeps = 14
+const overshoot = 1.8
+
+// How light each cell's air is. See `Parcel.lightness`.
+pub type Lightness = [Int; grid.cell_count]
+
+type Corners = [F64; corner_count]
+
+pub type Wind { spin: Corners = [0.0; corner_count], stream: Corners = [0.0; corner_count] }
+
+pub fn Wind.calm() -> Wind { Wind {} }
+
+// Returns the push at the southwest corner of a cell. If it's positive, it lifts the air to the
+// corner's east and lowers the air to its west.
+fn twist(lightness: Lightness, column: Column, row: Row) -> Int {
+  require row >= 1
+
+  spec east = [lightness[cell_at(column, row - 1)], lightness[cell_at(column, row)]]
+  spec beside = west_of(column)
+  spec west = [lightness[cell_at(beside, row - 1)], lightness[cell_at(beside, row)]]
+  claim (result > 0) == (east[0] + east[1] > west[0] + west[1])
+  claim (result < 0) == (east[0] + east[1] < west[0] + west[1])
+
+  below = lightness[cell_at(column, row - 1)] - lightness[cell_at(west_of(column), row - 1)]
+  above = lightness[cell_at(column, row)] - lightness[cell_at(west_of(column), row)]
+  below + above
+}
+
+// Only the comparison matters: to warm or cool a whole row alike changes no push.
+pub proof fn only_differences_push(a: Lightness, b: Lightness, warming: [Int; rows]) {
+  require every cell in 0..grid.cell_count { b[cell] == a[cell] + warming[cell / columns] }
+  claim every column in 0..columns {
+    every row in 1..rows { twist(a, column, row) == twist(b, column, row) }
+  }
+}
+
+// Moves the wind on by one step.
+pub fn Wind.step(edit self, lightness: Lightness, terrain: Terrain) {
+  var spin: Corners = [0.0; corner_count]
+  for column in 0..columns {
+    floor = max(terrain[column], terrain[west_of(column)])
+
+    // Air can't cross the ground, so the stream function is the same all along it.
+    for row in 1..=floor { @stream[cell_at(column, row)] = 0.0 }
+    for row in floor + 1..rows {
+      push = F64(twist(lightness, column, row)) * (lift_per_degree / F64(2 * air.degree))
+      kept = 1.0 - drag - sponge_drag * F64(max(row - (rows - sponge_rows), 0))
+      spin[cell_at(column, row)] = @arriving_spin(column, row) * kept + push
+    }
+  }
+
+  @spin = spin
+  for _ in 0..sweeps { @sweep(terrain) }
+}
+
+// Returns the spin that the wind brings to a corner from one step upwind.
+fn Wind.arriving_spin(self, column: Column, row: Row) -> F64 {
+  at = cell_at(column, row)
+  eastward = (@stream[at - columns] - @stream[at + columns]) / 2.0
+  upward = (@stream[cell_at(east_of(column), row)] - @stream[cell_at(west_of(column), row)]) / 2.0
+  (left, across) = split(F64(column) - eastward)
+  (bottom, up) = split(F64(row) - upward)
+
+  var lines = [0.0; 4]
+  for line in 0..4 {
+    start = (bottom - 1 + line).clamp(0, rows) * columns
+    var points = [0.0; 4]
+    for point in 0..4 { points[point] = @spin[start + grid.wrap(left - 1 + point)] }
+    lines[line] = interpolate(points, across)
+  }
+
+  interpolate(lines, up)
+}
+
+// Returns a position's whole part and its fraction.
+fn split(position: F64) -> (Int, F64) {
+  whole = position.floor()
+  (whole.to_int() else panic("the wind is out of control"), position - whole)
+}
+
+// Follows a cubic from the second point to the third. A straight line would smear the bubbles out.
+fn interpolate(points: [F64; 4], t: F64) -> F64 {
+  [a, b, c, d] = points
+  b + t * (c - a + t * (2.0 * a - 5.0 * b + 4.0 * c - d + t * (3.0 * (b - c) + d - a))) / 2.0
+}
+
+// Brings the stream function closer to the one whose Laplacian is the spin. It visits the corners
+// as the two colors of a chessboard, so that neither east nor west is favored.
+fn Wind.sweep(edit self, terrain: Terrain) {
+  for color in 0..2 {
+    for column in 0..columns {
+      (west, east) = (west_of(column), east_of(column))
+      lowest = max(terrain[column], terrain[west]) + 1
+      for row in lowest + (lowest + column + color) % 2..rows by 2 {
+        at = cell_at(column, row)
+        around = @stream[cell_at(west, row)]
+          + @stream[cell_at(east, row)]
+          + @stream[at - columns]
+          + @stream[at + columns]
+        @stream[at] += overshoot * ((around - @spin[at]) / 4.0 - @stream[at])
+      }
+    }
+  }
+}
+
+// Returns the stream function at the southwest corner of a cell, or above the top row.
+pub fn Wind.stream_at(self, column: Column, row: Int) -> F64 {
+  require 0 <= row <= rows
+
+  @stream[row * columns + column]
+}
+
+// Returns the eastward and upward speeds in the middle of a cell.
+pub fn Wind.velocity(self, column: Column, row: Row) -> (F64, F64) {
+  east = east_of(column)
+  rising = @stream_at(east, row) - @stream_at(column, row + 1)
+  falling = @stream_at(column, row) - @stream_at(east, row + 1)
+  ((rising + falling) / 2.0, (rising - falling) / 2.0)
+}
