@@ -1,0 +1,132 @@
+// Carries heat and water along with the wind, without losing any.
+import ./air { Air, Amount, Layer }
+import ./grid { Cell, cell_at, cell_count, columns, east_of, rows, west_of }
+import ./wind { Wind }
+
+// A flow of this much would replace all of a cell's air.
+const whole = 1 << 20
+
+// A step is cut into parts so short that no cell gives up more than this share of its air in each.
+const max_share = 0.5
+
+// How much air enters each cell through its west side and through its floor.
+type Flow { eastward: [Int; cell_count], upward: [Int; cell_count] }
+
+// Moves the air's heat and water by one step of this wind.
+pub fn carry(edit sky: Air, wind: Wind) {
+  claim sky.water.sum() == (old sky.water).sum()
+  claim sky.heat.sum() == (old sky.heat).sum()
+
+  parts = parts_needed(wind)
+  flow = Flow.of(wind, parts)
+  for _ in 0..parts {
+    flow.carry(edit sky.heat)
+    flow.carry(edit sky.water)
+  }
+}
+
+fn parts_needed(wind: Wind) -> Int {
+  var fastest = 0.0
+  for row in 0..rows {
+    for column in 0..columns {
+      (eastward, upward) = wind.velocity(column, row)
+      fastest = max(fastest, eastward.abs() + upward.abs())
+    }
+  }
+
+  1 + ((fastest / max_share).to_int() else panic("the wind is out of control"))
+}
+
+// The stream function is rounded before the differences are taken, so that exactly as much air
+// enters each cell as leaves it.
+fn Flow.of(wind: Wind, parts: Int) -> Flow {
+  scale = F64(whole) / F64(parts)
+  stream = List.filled_by(cell_count + columns, corner => {
+    value = wind.stream_at(corner % columns, corner / columns) * scale
+    value.to_int() else panic("the wind is out of control")
+  })
+
+  var flow = Flow { eastward: [0; cell_count], upward: [0; cell_count] }
+  for row in 0..rows {
+    for column in 0..columns {
+      cell = cell_at(column, row)
+      flow.eastward[cell] = stream[cell] - stream[cell + columns]
+      flow.upward[cell] = stream[cell_at(east_of(column), row)] - stream[cell]
+    }
+  }
+
+  flow
+}
+
+fn Flow.carry(self, edit layer: Layer) {
+  claim layer.sum() == (old layer).sum()
+
+  (eastward_slopes, upward_slopes) = @slopes(layer)
+  before = copy layer
+  for row in 0..rows {
+    for column in 0..columns {
+      cell = cell_at(column, row)
+      west = cell_at(west_of(column), row)
+      transfer(
+        edit layer,
+        west,
+        cell,
+        crossing(before, eastward_slopes, west, cell, @eastward[cell]),
+      )
+      if row > 0 {
+        below = cell - columns
+        transfer(
+          edit layer,
+          below,
+          cell,
+          crossing(before, upward_slopes, below, cell, @upward[cell]),
+        )
+      }
+    }
+  }
+}
+
+// Returns how steeply the layer rises across each cell, eastward and upward. A cell is taken as
+// level toward a side that no air crosses, since there may be earth behind it.
+fn Flow.slopes(self, layer: Layer) -> ([Int; cell_count], [Int; cell_count]) {
+  var eastward = [0; cell_count], upward = [0; cell_count]
+  for row in 0..rows {
+    for column in 0..columns {
+      cell = cell_at(column, row)
+      (west, east) = (cell_at(west_of(column), row), cell_at(east_of(column), row))
+      if @eastward[cell] != 0 and @eastward[east] != 0 {
+        eastward[cell] = slope(layer[west], layer[cell], layer[east])
+      }
+
+      if 0 < row < rows - 1 and @upward[cell] != 0 and @upward[cell + columns] != 0 {
+        upward[cell] = slope(layer[cell - columns], layer[cell], layer[cell + columns])
+      }
+    }
+  }
+
+  (eastward, upward)
+}
+
+// The steepest slope that makes no new peak or trough (van Leer's monotonized central limiter). It
+// keeps the edges of clouds crisp.
+fn slope(before: Amount, here: Amount, after: Amount) -> Int {
+  (first, second) = (here - before, after - here)
+  if first * second <= 0 { return 0 }
+  first.sign() * min((first + second).abs() / 2, 2 * min(first.abs(), second.abs()))
+}
+
+// Returns how much this flow takes from `from` to `to`. Both are negative if it goes the other way.
+fn crossing(layer: Layer, slopes: [Int; cell_count], from: Cell, to: Cell, flow: Int) -> Int {
+  upwind = if flow > 0 { from } else { to }
+  to_edge = flow.sign() * slopes[upwind] * (whole - flow.abs()) / (2 * whole)
+  (layer[upwind] + to_edge) * flow / whole
+}
+
+// Moves this amount, or the other way if it's negative. A cell can't give more than it has.
+fn transfer(edit layer: Layer, from: Cell, to: Cell, amount: Int) {
+  claim layer.sum() == (old layer).sum()
+
+  moved = amount.clamp(-layer[to], layer[from])
+  layer[from] -= moved
+  layer[to] += moved
+}

@@ -1,0 +1,54 @@
+import ./ground { Ground, Plot }
+import ./wind { Lightness }
+
+// Returns the wind after a patch of air in the middle has been held this much warmer than the rest.
+fn updraft(degrees: Int, land: Ground) -> Wind {
+  var lightness: Lightness = [0; cell_count], stirred = Wind.calm()
+  for row in 8..12 {
+    for column in 46..50 { lightness[cell_at(column, row)] = degrees * air.degree }
+  }
+
+  for _ in 0..10 { stirred.step(lightness, land.terrain()) }
+  stirred
+}
+
+fn even_air() -> Air {
+  Air { heat: [300 * air.degree; cell_count], water: [0; cell_count] }
+}
+
+test "an updraft lifts damp air, and keeps all of its water" {
+  var sky = even_air()
+  sky.water[cell_at(48, 10)] = 10 * air.gram
+  rising = updraft(20, Ground {})
+  for _ in 0..5 { carry(edit sky, rising) }
+  expect sky.water.sum() == 10 * air.gram
+  expect sky.water[cell_at(48, 11)] > air.gram and sky.water[cell_at(48, 9)] == 0
+}
+
+test "even a gale leaves evenly warm air even, to a thousandth of a degree" {
+  var sky = even_air()
+  gale = updraft(100, Ground {})
+  expect parts_needed(gale) > 1
+  carry(edit sky, gale)
+  expect sky.heat.all(heat => (heat - 300 * air.degree).abs() < air.degree / 1000)
+}
+
+test "nothing is carried into a hill or out of it" {
+  var land = Ground {}, sky = even_air()
+  land.plots[7] = Plot { height: 3 }
+  for column in 0..columns {
+    for row in 0..land.elevation(column) { sky.water[cell_at(column, row)] = air.gram }
+  }
+
+  buried = copy sky.water
+  carry(edit sky, updraft(20, land))
+  expect sky.water == buried
+}
+
+test slope {
+  0, 10, 20  => 10
+  0, 1, 100  => 2
+  100, 1, 0  => -2
+  0, 10, 0   => 0
+  10, 10, 50 => 0
+}
