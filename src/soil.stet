@@ -30,12 +30,9 @@ pub fn Soil.soak(edit self, land: Ground, light: Light, time: Time) {
   }
 }
 
-// Warms and dampens the lowest air, and returns how much water evaporated. The ground gives up its
+// Warms and dampens the lowest air. The ground gives up its
 // heat a little unevenly, which is what starts the bubbles over a plain.
-pub fn Soil.release(edit self, edit sky: Air, land: Ground, edit rng: Rng) -> Int {
-  claim sky.water.sum() == (old sky.water).sum() + result
-
-  var evaporated = 0
+pub fn Soil.release(edit self, edit sky: Air, land: Ground, edit rng: Rng) {
   for column in 0..columns {
     cover = land.cover(column)
     released = @stored[column] / cover.delay * (0.5 + rng.float())
@@ -46,14 +43,10 @@ pub fn Soil.release(edit self, edit sky: Air, land: Ground, edit rng: Rng) -> In
     for row in elevation..elevation + surface_rows {
       cell = cell_at(column, row)
       dryness = (F64(sky.parcel(cell).thirst()) / ample_thirst).clamp(0.0, 1.0)
-      vapor = to_units(share * cover.wetness * dryness)
       sky.heat[cell] += to_units(share * (1.0 - cover.wetness))
-      sky.water[cell] += vapor
-      evaporated += vapor
+      sky.water[cell] += to_units(share * cover.wetness * dryness)
     }
   }
-
-  evaporated
 }
 
 fn to_units(amount: F64) -> Int { amount.round().to_int() else panic("sunshine is finite") }

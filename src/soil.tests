@@ -13,7 +13,7 @@ fn output(plot: Plot, light: F64, grams: Int = 0) -> (Int, Int) {
   land.plots[0] = plot
   for _ in 0..200 {
     earth.soak(land, [light; grid.cell_count], noon)
-    _ = earth.release(edit sky, land, edit rng)
+    earth.release(edit sky, land, edit rng)
   }
 
   cell = cell_at(2, land.elevation(2))

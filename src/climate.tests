@@ -1,0 +1,26 @@
+fn warming_above(row: Row) -> Int {
+  Climate {}.parcel(row + 1).heat - Climate {}.parcel(row).heat
+}
+
+test "the dawn air is clear, and lighter in each row than in the one below" {
+  expect Climate {}.dawn_air().clouds().all(cloud => cloud == 0)
+  for row in 0..rows - 1 {
+    expect Climate {}.parcel(row + 1).lightness(0) > Climate {}.parcel(row).lightness(0)
+  }
+}
+
+test "the lid warms with height far faster than the air below it or above it" {
+  expect warming_above(lid_bottom) > 3 * warming_above(lid_bottom - 1)
+  expect warming_above(lid_top - 1) > 3 * warming_above(lid_top)
+}
+
+test "the wide sky mends the lid, and leaves the heat that's saved below it" {
+  dawn = Climate {}.dawn_air()
+  var sky = copy dawn
+  (low, high) = (cell_at(5, 2), cell_at(5, lid_top))
+  sky.heat[low] += 5 * degree
+  sky.heat[high] -= 5 * degree
+  for _ in 0..2 * mixing_steps { Climate {}.mix_into(edit sky) }
+  expect sky.heat[low] == dawn.heat[low] + 5 * degree
+  expect dawn.heat[high] - degree < sky.heat[high] < dawn.heat[high]
+}

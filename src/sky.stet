@@ -1,0 +1,53 @@
+// One day's weather, a step at a time.
+import random { Rng }
+import ./air { Air, Layer }
+import ./climate { Climate }
+import ./flow
+import ./grid { cell_count }
+import ./ground { Ground }
+import ./soil { Soil }
+import ./sun { Time }
+import ./wind { Lightness, Wind }
+
+pub type Sky {
+  pub readonly climate: Climate,
+  pub readonly time: Time = 0,
+  pub readonly air: Air,
+  pub readonly clouds: Layer,
+  pub readonly wind: Wind = Wind.calm(),
+  soil: Soil = Soil.cold(),
+  rng: Rng,
+}
+  // Cloud is only ever where the air holds more water than its temperature allows.
+  claim @air.has_right_clouds(@clouds)
+
+// The same seed and the same ground always give the same day.
+pub fn Sky.at_dawn(today: Climate, seed: Int) -> Sky {
+  dawn = today.dawn_air()
+  Sky { climate: today, air: dawn, clouds: dawn.clouds(), rng: random.new(seed) }
+}
+
+pub fn Sky.is_dusk(self) -> Bool { @time == sun.dusk }
+
+pub fn Sky.step(edit self, land: Ground) {
+  require not @is_dusk()
+
+  @time += 1
+  @wind.step(@lightness(), land.terrain())
+  @soil.soak(land, sun.light(@clouds, @time), @time)
+  @soil.release(edit @air, land, edit @rng)
+  flow.carry(edit @air, @wind)
+  @climate.mix_into(edit @air)
+  @clouds = @air.clouds()
+}
+
+pub fn Sky.lightness(self) -> Lightness {
+  var lightness: Lightness = [0; cell_count]
+  for cell in 0..cell_count { lightness[cell] = @air.parcel(cell).lightness(@clouds[cell]) }
+  lightness
+}
+
+// Returns the highest row that has cloud in it.
+pub fn Sky.cloud_top(self) -> Int? {
+  try @clouds.find_last_where(cloud => cloud > 0) / grid.columns
+}
