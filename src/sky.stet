@@ -5,6 +5,7 @@ import ./climate { Climate }
 import ./flow
 import ./grid { cell_count }
 import ./ground { Ground }
+import ./rain { Rain }
 import ./soil { Soil }
 import ./sun { Time }
 import ./wind { Lightness, Wind }
@@ -15,6 +16,7 @@ pub type Sky {
   pub readonly air: Air,
   pub readonly clouds: Layer,
   pub readonly wind: Wind = Wind.calm(),
+  pub readonly rain: Rain = Rain.dry(),
   soil: Soil = Soil.cold(),
   rng: Rng,
 }
@@ -33,17 +35,26 @@ pub fn Sky.step(edit self, land: Ground) {
   require not @is_dusk()
 
   @time += 1
-  @wind.step(@lightness(), land.terrain())
+  terrain = land.terrain()
+  @wind.step(@lightness(), terrain)
   @soil.soak(land, sun.light(@clouds, @time), @time)
+  @rain.form(edit @air, @clouds, edit @rng)
   @soil.release(edit @air, land, edit @rng)
   flow.carry(edit @air, @wind)
+  @rain.fall(@wind)
+  @rain.land(terrain)
+  @rain.evaporate(edit @air)
   @climate.mix_into(edit @air)
   @clouds = @air.clouds()
 }
 
 pub fn Sky.lightness(self) -> Lightness {
+  load = @rain.load()
   var lightness: Lightness = [0; cell_count]
-  for cell in 0..cell_count { lightness[cell] = @air.parcel(cell).lightness(@clouds[cell]) }
+  for cell in 0..cell_count {
+    lightness[cell] = @air.parcel(cell).lightness(@clouds[cell]) - air.weight_of(load[cell])
+  }
+
   lightness
 }
 

@@ -1,0 +1,133 @@
+// Raindrops, each followed from its cloud to the ground, and the gauges that count them.
+import random { Rng }
+import ./air { Air, Amount, Layer }
+import ./grid { Cell, Column, Row, cell_count }
+import ./ground { PlotIndex, Terrain, plot_count, plot_width }
+import ./wind { Wind }
+
+// A drop's position is kept in this many parts of a cell.
+pub const fine = 1024
+
+// The water in a new drop.
+const drop_water = air.gram / 2
+
+// Cells for each step, in still air.
+const fall_speed = 0.22
+
+// Only cloud that's thicker than this can start to rain, which it does over about this many steps.
+const raining_cloud = 3 * air.gram
+const steps_to_start = 150
+
+// Cloud that rain is already falling through is swept up much sooner.
+const steps_to_sweep = 60
+
+// In each step, a drop loses one part in this many of the vapor that its air has room for.
+const steps_to_evaporate = 600
+
+type Across = Int where 0 <= it < grid.columns * fine
+type Up = Int where 0 <= it < grid.rows * fine
+
+pub data Drop { x: Across, y: Up, water: Amount }
+
+pub fn Drop.column(self) -> Column { @x / fine }
+pub fn Drop.row(self) -> Row { @y / fine }
+pub fn Drop.cell(self) -> Cell { grid.cell_at(@column(), @row()) }
+
+fn Drop.has_landed(self, terrain: Terrain) -> Bool { @y <= terrain[@column()] * fine }
+
+spec fn Drop.is_aloft(self, terrain: Terrain) -> Bool { @y > terrain[@x / fine] * fine }
+
+spec fn Drop.is_over(self, plot: Int) -> Bool {
+  plot * plot_width * fine <= @x < (plot + 1) * plot_width * fine
+}
+
+pub type Rain {
+  pub readonly drops: List<Drop> = [],
+  pub readonly gauges: [Size; plot_count] = [0; plot_count],
+}
+
+pub fn Rain.dry() -> Rain { Rain {} }
+
+spec fn Rain.water(self) -> Int { @drops.sum(drop => drop.water) }
+
+// Returns the rain in each cell.
+pub fn Rain.load(self) -> Layer {
+  var load: Layer = [0; cell_count]
+  for drop in @drops { load[drop.cell()] += drop.water }
+  load
+}
+
+// Turns some thick cloud into drops. The heat that their water gave off stays in the air.
+pub fn Rain.form(edit self, edit sky: Air, clouds: Layer, edit rng: Rng) {
+  claim sky.water.sum() + @water() == (old sky.water).sum() + (old self).water()
+  claim every cell in 0..cell_count { 0 <= (old sky.water)[cell] - sky.water[cell] <= clouds[cell] }
+  claim @gauges == old @gauges
+
+  load = @load()
+  for cell, cloud in clouds {
+    if cloud >= drop_water and rng.below(drop_water) < rain_rate(cloud, load[cell] > 0) {
+      sky.water[cell] -= drop_water
+      sky.heat[cell] += drop_water
+      x = cell % grid.columns * fine + rng.below(fine)
+      y = cell / grid.columns * fine + rng.below(fine)
+      @drops.push(Drop { x, y, water: drop_water })
+    }
+  }
+}
+
+// Returns how much of a cell's cloud turns to rain in a step, on average.
+fn rain_rate(cloud: Amount, is_raining: Bool) -> Int {
+  swept = if is_raining { cloud / steps_to_sweep } else { 0 }
+  max(cloud - raining_cloud, 0) / steps_to_start + swept
+}
+
+// Moves each drop by one step. A strong updraft can hold one up, or lift it.
+pub fn Rain.fall(edit self, breeze: Wind) {
+  claim @drops.size == (old @drops).size and @water() == (old self).water()
+  claim @gauges == old @gauges
+
+  for edit drop in @drops {
+    (eastward, upward) = breeze.velocity(drop.column(), drop.row())
+    drop.x = (drop.x + to_fine(eastward)).floor_mod(grid.columns * fine)
+
+    // The floor and the ceiling of the slice stop a drop.
+    drop.y = (drop.y + to_fine(upward - fall_speed)).clamp(0, grid.rows * fine - 1)
+  }
+}
+
+fn to_fine(cells: F64) -> Int {
+  (cells * F64(fine)).to_int() else panic("the wind is out of control")
+}
+
+// Takes the drops that have reached the ground out of the sky, and counts each in its plot's gauge.
+pub fn Rain.land(edit self, terrain: Terrain) {
+  claim every plot in 0..plot_count {
+    @gauges[plot]
+      == (old @gauges)[plot]
+        + (old @drops).count(drop => drop.is_over(plot) and not drop.is_aloft(terrain))
+  }
+
+  claim @drops == (old @drops).filter(drop => drop.is_aloft(terrain))
+
+  for drop in @drops {
+    if drop.has_landed(terrain) { @gauges[ground.plot_of(drop.column())] += 1 }
+  }
+
+  @drops.retain(drop => not drop.has_landed(terrain))
+}
+
+// Drops shrink in dry air, and chill it. That's what makes a storm's cold outflow.
+pub fn Rain.evaporate(edit self, edit sky: Air) {
+  claim sky.water.sum() + @water() == (old sky.water).sum() + (old self).water()
+  claim @gauges == old @gauges
+
+  for edit drop in @drops {
+    cell = drop.cell()
+    vapor = (sky.parcel(cell).thirst() / steps_to_evaporate).clamp(0, drop.water)
+    drop.water -= vapor
+    sky.water[cell] += vapor
+    sky.heat[cell] -= vapor
+  }
+
+  @drops.retain(drop => drop.water > 0)
+}

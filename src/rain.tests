@@ -1,0 +1,52 @@
+import ./climate { Climate }
+import ./ground { Ground, Plot }
+
+const flat = Ground {}.terrain()
+
+fn drop_at(column: Column, row: Row) -> Drop {
+  Drop { x: column * fine, y: row * fine, water: drop_water }
+}
+
+// Returns the drops that one cell's cloud makes in 1,000 steps, if it's kept topped up.
+fn drops_from(cloud: Amount) -> List<Drop> {
+  var shower = Rain.dry(), rng = random.new(1), clouds: Layer = [0; cell_count]
+  clouds[grid.cell_at(20, 15)] = cloud
+  var sky = Air { heat: [300 * air.degree; cell_count], water: [1000 * air.gram; cell_count] }
+  for _ in 0..1000 { shower.form(edit sky, clouds, edit rng) }
+  shower.drops
+}
+
+test "a thin cloud doesn't rain, and a thick one rains where it is" {
+  expect drops_from(raining_cloud).is_empty()
+  drops = drops_from(2 * raining_cloud)
+  expect drops.size > 10 and drops.all(drop => drop.cell() == grid.cell_at(20, 15))
+}
+
+test "each drop is counted once, when it lands, in the gauge below it" {
+  var shower = Rain { drops: [drop_at(0, 1), drop_at(5, 1), drop_at(6, 1), drop_at(95, 3)] }
+  for step in 1..=30 {
+    shower.fall(Wind.calm())
+    shower.land(flat)
+    expect shower.gauges.sum() == if step < 5 { 0 } else if step < 14 { 3 } else { 4 }
+  }
+
+  expect shower.gauges == [2, 1, 0, 0, 0, 0, 0, 0, 0, 0, 0, 0, 0, 0, 0, 1]
+  expect shower.drops.is_empty()
+}
+
+test "a hill that's raised into the rain catches the drops that it meets" {
+  var land = Ground {}, shower = Rain { drops: [drop_at(8, 3), drop_at(8, 7), drop_at(14, 3)] }
+  land.plots[1] = Plot { height: 3 }
+  shower.land(land.terrain())
+  expect shower.gauges[1] == 1 and shower.drops == [drop_at(8, 7), drop_at(14, 3)]
+}
+
+test "a drop that dries up chills the air, and no gauge counts it" {
+  dawn = Climate {}.dawn_air()
+  var sky = copy dawn, shower = Rain { drops: [drop_at(3, 2)] }
+  for _ in 0..200 { shower.evaporate(edit sky) }
+  cell = grid.cell_at(3, 2)
+  expect shower.drops.is_empty() and shower.gauges.sum() == 0
+  expect sky.water[cell] == dawn.water[cell] + drop_water
+  expect sky.heat[cell] == dawn.heat[cell] - drop_water
+}
