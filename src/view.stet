@@ -1,10 +1,17 @@
 // What the screen shows, and what each key does.
 import extra/term_ui as ui
 import ./app { App }
+import ./picture
+import ./sun
+
+const beat = 50ms
 
 // This runs again after every key or timer, so the state changes only inside a handler.
 pub fn show(edit app: App) {
-  ui.spacer()
+  if ui.every("weather", beat) { app.tick() }
+
+  ui.label(sun.clock(app.sky.time))
+  ui.canvas((edit frame) => picture.draw(edit frame, app.sky, app.ground))
   ui.label("Plot {app.cursor + 1}: {app.ground.plots[app.cursor].title()}")
   ui.label("←→ move  f field  p pond  m meadow  ↑↓ hill  q quit")
   handle_ground_keys(edit app)

@@ -7,7 +7,7 @@ const left = "\x1b[D"
 
 // Returns the text on the screen after these keys are typed.
 fn screen_after(keys: Str) -> Text {
-  var app = App {}, session = ui.Session.new((80, 24))
+  var app = App.new(), session = ui.Session.new((80, 24))
   session.send_keys(keys)
   frame = session.render((edit provider) => with ui.View = edit provider { show(edit app) })
   frame.text()
