@@ -25,3 +25,12 @@ test "the cursor wraps around the edges" {
   expect screen_after(left.repeat(8)).contains("Plot 16:")
   expect screen_after(right.repeat(9)).contains("Plot 1:")
 }
+
+test "a window that's too small says so, and q still works" {
+  var app = App.new(), session = ui.Session.new(each((47, 24), (80, 11)))
+  frame = session.render((edit provider) => with ui.View = edit provider { show(edit app) })
+  expect frame.text().contains("at least 48 by 12")
+  session.send_keys("q")
+  _ = session.render((edit provider) => with ui.View = edit provider { show(edit app) })
+  expect session.has_quit()
+}

@@ -1,0 +1,79 @@
+// The rows below the picture: each plot's symbol, the cursor, and the rain gauges.
+import shading
+import extra/tui { Frame, Style }
+import ./ground { Cover, Ground, PlotIndex, plot_count }
+import ./palette
+import ./picture
+
+// Each plot needs room for its symbol and the cursor's brackets.
+pub const min_width = 3 * plot_count
+
+table symbol(cover: Cover) -> Str {
+  :meadow => "\""
+  :field  => "="
+  :pond   => "~"
+  :garden => ","
+}
+
+// Returns the first character whose center is in this plot, which is where the picture starts it.
+fn start_of(plot: Int, width: Size) -> Int {
+  (2 * plot * width + plot_count - 1) / (2 * plot_count)
+}
+
+pub fn draw_plots(edit frame: Frame, land: Ground, cursor: PlotIndex) {
+  for index, plot in land.plots {
+    (start, end) = (start_of(index, frame.columns), start_of(index + 1, frame.columns))
+    color = palette.cover_color(plot.cover)
+    style = Style {
+      color: picture.to_color(color.mix(shading.white, 0.45)),
+      background: picture.to_color(color * 0.6),
+    }
+
+    for column in start..end {
+      is_edge = column == start or column == end - 1
+      frame.put(column, 0, if is_edge { " " } else { symbol(plot.cover) }, style)
+    }
+
+    if index == cursor {
+      bracket = Style { color: :yellow, bold: true, reverse: true }
+      frame.put(start, 0, "[", bracket)
+      frame.put(end - 1, 0, "]", bracket)
+    }
+  }
+}
+
+// Where a gauge's number is written.
+pub data Reading { text: Text, column: Int, line: Size }
+
+// Centers each number below its plot. One that would touch its neighbor goes on a lower line, so
+// that no number is ever cut short or run into another.
+pub fn readings(gauges: [Size; plot_count], width: Size) -> List<Reading> {
+  var placed = List<Reading>(), line_ends = List<Int>()
+  for plot, drops in gauges {
+    text = "{drops}"
+    centered = (start_of(plot, width) + start_of(plot + 1, width) - text.size) / 2
+    column = max(min(centered, width - text.size), 0)
+    line = line_ends.find_where(end => end < column) else line_ends.size
+    line_ends.grow_to(line + 1, 0)
+    line_ends[line] = column + text.size
+    placed.push(Reading { text, column, line })
+  }
+
+  placed
+}
+
+pub fn line_count(placed: [Reading]) -> Size {
+  1 + (placed.map(reading => reading.line).max() else 0)
+}
+
+pub fn draw_gauges(edit frame: Frame, placed: [Reading]) {
+  for reading in placed {
+    style = if reading.text == "0" {
+      Style { dim: true }
+    } else {
+      Style { color: :cyan, bold: true }
+    }
+
+    frame.put(reading.column, reading.line, reading.text, style)
+  }
+}

@@ -1,0 +1,41 @@
+import ./ground { Plot }
+
+type Width = Int where min_width <= it <= 300
+
+fn gauge_lines(gauges: [Size; plot_count], width: Size) -> List<Text> {
+  placed = readings(gauges, width)
+  var frame = Frame.new((width, line_count(placed)))
+  draw_gauges(edit frame, placed)
+  frame.text().lines().map(line => "{line.trim_end()}")
+}
+
+test "the plots have their symbols, and the cursor has brackets" {
+  var frame = Frame.new((80, 1)), land = Ground {}
+  land.plots[1] = Plot { cover: :field }
+  land.plots[2] = Plot { cover: :pond }
+  draw_plots(edit frame, land, 1)
+  expect frame.text().starts_with(` """ [===] ~~~  """ `)
+}
+
+test "each gauge is below its plot" {
+  expect gauge_lines([0, 7, 42, 365, 1024, 9999, 0, 0, 0, 0, 0, 0, 0, 0, 0, 12], 80)
+    == ["  0    7   42   365 1024 9999   0    0    0    0    0    0    0    0    0   12"]
+}
+
+test "numbers that don't fit side by side take turns" {
+  expect gauge_lines([1000, 2000, 300, 0, 0, 0, 0, 0, 0, 0, 0, 0, 0, 0, 0, 4000], 48) == [
+    "1000  300 0  0  0  0  0  0  0  0  0  0  0  0",
+    "  2000                                      4000",
+  ]
+}
+
+test "every gauge can be read in full" (gauges: [Size; plot_count], width: Width) {
+  lines = gauge_lines(gauges, width)
+  shown = lines.flat_map(line => line.words().map(word => word.to_int() else -1))
+  expect shown.sorted() == gauges.map(drops => Int(drops)).sorted()
+  for plot, reading in readings(gauges, width) {
+    expect lines[reading.line][reading.column..].starts_with("{gauges[plot]}")
+    expect reading.column < start_of(plot + 1, width)
+    expect reading.column + reading.text.size > start_of(plot, width)
+  }
+}
