@@ -9,6 +9,10 @@ const whole = 1 << 20
 // A step is cut into parts so short that no cell gives up more than this share of its air in each.
 const max_share = 0.5
 
+// Cells side by side trade one part of their air for every this many that rise or sink through
+// them.
+const draft_per_churn = 3
+
 // How much air enters each cell through its west side and through its floor.
 type Flow { eastward: [Int; cell_count], upward: [Int; cell_count] }
 
@@ -67,23 +71,22 @@ fn Flow.carry(self, edit layer: Layer) {
     for column in 0..columns {
       cell = cell_at(column, row)
       west = cell_at(west_of(column), row)
-      transfer(
-        edit layer,
-        west,
-        cell,
-        crossing(before, eastward_slopes, west, cell, @eastward[cell]),
-      )
+      blown = crossing(before, eastward_slopes, west, cell, @eastward[cell])
+      transfer(edit layer, west, cell, blown + @churned(before, west, cell))
       if row > 0 {
         below = cell - columns
-        transfer(
-          edit layer,
-          below,
-          cell,
-          crossing(before, upward_slopes, below, cell, @upward[cell]),
-        )
+        lifted = crossing(before, upward_slopes, below, cell, @upward[cell])
+        transfer(edit layer, below, cell, lifted)
       }
     }
   }
+}
+
+// Returns how much the eddies in an updraft or a downdraft move from one cell to the cell beside
+// it. Without them, a storm's tower would narrow to a thread.
+fn Flow.churned(self, layer: Layer, from: Cell, to: Cell) -> Int {
+  draft = min(@upward[from].abs(), @upward[to].abs())
+  (layer[from] - layer[to]) * draft / (whole * draft_per_churn)
 }
 
 // Returns how steeply the layer rises across each cell, eastward and upward. A cell is taken as

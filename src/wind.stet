@@ -16,7 +16,11 @@ const corner_count = columns * (rows + 1)
 const lift_per_degree = 0.0041
 
 // The share of its spin that the air loses in each step.
-const drag = 0.003
+const drag = 0.0016
+
+// Eddies too small for the grid even out the spin of neighboring corners, by this share in each
+// step.
+const viscosity = 0.1
 
 // Waves would bounce off the top of the slice, so the rows there soak them up.
 const sponge_rows = 5
@@ -70,12 +74,19 @@ pub fn Wind.step(edit self, lightness: Lightness, terrain: Terrain) {
     for row in floor + 1..rows {
       push = F64(twist(lightness, column, row)) * (lift_per_degree / F64(2 * air.degree))
       kept = 1.0 - drag - sponge_drag * F64(max(row - (rows - sponge_rows), 0))
-      spin[cell_at(column, row)] = @arriving_spin(column, row) * kept + push
+      spin[cell_at(column, row)] =
+        @arriving_spin(column, row) * kept + @friction(column, row) + push
     }
   }
 
   @spin = spin
   for _ in 0..sweeps { @sweep(terrain) }
+}
+
+fn Wind.friction(self, column: Column, row: Row) -> F64 {
+  at = cell_at(column, row)
+  beside = @spin[cell_at(west_of(column), row)] + @spin[cell_at(east_of(column), row)]
+  viscosity * (beside + @spin[at - columns] + @spin[at + columns] - 4.0 * @spin[at])
 }
 
 // Returns the spin that the wind brings to a corner from one step upwind.
