@@ -75,6 +75,10 @@ pub fn Parcel.lightness(self, cloud: Amount) -> Int {
 // Returns the lightness that air loses by carrying this much liquid water.
 pub fn weight_of(liquid: Amount) -> Amount { liquid / 8 }
 
+pub fn mean(layer: Layer, row: Row) -> Int {
+  layer[row * grid.columns..(row + 1) * grid.columns].sum() / grid.columns
+}
+
 pub data Air { heat: Layer, water: Layer }
 
 pub fn Air.parcel(self, cell: Cell) -> Parcel {

@@ -1,39 +1,51 @@
 // The wide sky around the slice: how warm and how damp it is at each height.
-import ./air { Air, Amount, Parcel, degree }
+//
+// The numbers here, and those for the ground and the rain, were tuned together by running many
+// days. test/days.stet checks the kind of weather that they're meant to give.
+import ./air { Air, Amount, Layer, Parcel, degree }
 import ./grid { Row, cell_at, columns, rows }
 
 // The lid is the warm layer in these rows. The air in it gets sharply lighter with height.
-pub const lid_bottom = 11
-pub const lid_top = 14
+pub const lid_bottom = 12
+pub const lid_top = 15
 
 // Above this row the air is warmer still, so a storm's top spreads out into an anvil.
 const tropopause = 32
+const anvil_bottom = 28
 
-const dawn_heat = air.freezing + 21 * degree
+const dawn_heat = air.freezing + degree * 265 / 10
+const dawn_water = air.gram * 127 / 10
 
-// From the lid up, each cell trades one part in this many with the wide sky in each step. That
-// mends the lid after a storm, and lets old cloud fade.
-const mixing_steps = 500
+// How much the heat grows with each row.
+const warming_below_lid = degree * 49 / 100
+const warming_above_lid = degree * 48 / 100
+const warming_above_tropopause = 5 * degree
 
-pub data Climate { lid_warmth: Amount = 6 * degree }
+// A cell trades one part in this many with the wide sky in each step. That mends the lid after a
+// storm, and lets old cloud fade. The air below the lid keeps all that it's given.
+const mixing_steps = 800
+const anvil_mixing_steps = 220
+
+// The air that sinks around a storm gets warm and dry. In so narrow a slice that would smother the
+// storm at once, so it's spread over the wide sky in about this many steps.
+const warmth_spreading_steps = 36
+const dryness_spreading_steps = 100
+
+pub data Climate { lid_warmth: Amount = degree * 77 / 10 }
 
 // Returns the undisturbed air in this row.
 pub fn Climate.parcel(self, row: Row) -> Parcel {
   heat = dawn_heat
-    + rows_within(row, 0, lid_bottom) * degree / 2
+    + rows_within(row, 0, lid_bottom) * warming_below_lid
     + rows_within(row, lid_bottom, lid_top) * @lid_warmth / (lid_top - lid_bottom)
-    + rows_within(row, lid_top, tropopause) * degree * 45 / 100
-    + rows_within(row, tropopause, rows) * degree * 4
-  percent_humidity = if row <= lid_bottom {
-    55 + 2 * row
-  } else if row <= tropopause {
-    55
-  } else {
-    20
-  }
-
+    + rows_within(row, lid_top, tropopause) * warming_above_lid
+    + rows_within(row, tropopause, rows) * warming_above_tropopause
   full = air.capacity(Parcel { heat, water: 0, row }.temperature(0))
-  Parcel { heat, water: full * percent_humidity / 100, row }
+  Parcel { heat, water: min(full * percent_humidity(row) / 100, dawn_water), row }
+}
+
+fn percent_humidity(row: Row) -> Int {
+  if row <= lid_bottom { 93 } else if row <= tropopause { 87 } else { 20 }
 }
 
 fn rows_within(row: Row, bottom: Int, top: Int) -> Int { row.clamp(bottom, top) - bottom }
@@ -52,13 +64,25 @@ pub fn Climate.dawn_air(self) -> Air {
 }
 
 // Mixes the upper air with the wide sky for one step.
-pub fn Climate.mix_into(self, edit sky: Air) {
-  for row in lid_bottom..rows {
+pub fn Climate.mix_into(self, edit sky: Air, clouds: Layer) {
+  for row in lid_top - 1..rows { spread_sinking_air(edit sky, clouds, @parcel(row)) }
+  for row in lid_bottom + 1..rows {
     outside = @parcel(row)
-    for column in 0..columns {
-      cell = cell_at(column, row)
-      sky.heat[cell] -= (sky.heat[cell] - outside.heat) / mixing_steps
-      sky.water[cell] -= (sky.water[cell] - outside.water) / mixing_steps
+    steps = if row >= anvil_bottom { anvil_mixing_steps } else { mixing_steps }
+    for cell in row * columns..(row + 1) * columns {
+      sky.heat[cell] -= (sky.heat[cell] - outside.heat) / steps
+      sky.water[cell] -= (sky.water[cell] - outside.water) / steps
     }
+  }
+}
+
+// This treats a whole row alike, so it doesn't change which of its air is lighter.
+fn spread_sinking_air(edit sky: Air, clouds: Layer, outside: Parcel) {
+  row = outside.row
+  warmth = max(air.mean(sky.heat, row) + air.mean(clouds, row) - outside.heat, 0)
+  dryness = max(outside.water - air.mean(sky.water, row), 0)
+  for cell in row * columns..(row + 1) * columns {
+    sky.heat[cell] -= warmth / warmth_spreading_steps
+    sky.water[cell] += dryness / dryness_spreading_steps
   }
 }

@@ -1,3 +1,5 @@
+const no_clouds: Layer = [0; grid.cell_count]
+
 fn warming_above(row: Row) -> Int {
   Climate {}.parcel(row + 1).heat - Climate {}.parcel(row).heat
 }
@@ -20,7 +22,15 @@ test "the wide sky mends the lid, and leaves the heat that's saved below it" {
   (low, high) = (cell_at(5, 2), cell_at(5, lid_top))
   sky.heat[low] += 5 * degree
   sky.heat[high] -= 5 * degree
-  for _ in 0..2 * mixing_steps { Climate {}.mix_into(edit sky) }
+  for _ in 0..2 * mixing_steps { Climate {}.mix_into(edit sky, no_clouds) }
   expect sky.heat[low] == dawn.heat[low] + 5 * degree
   expect dawn.heat[high] - degree < sky.heat[high] < dawn.heat[high]
+}
+
+test "warmth that fills a row above the lid is soon spread over the wide sky" {
+  dawn = Climate {}.dawn_air()
+  var sky = copy dawn
+  for column in 0..columns { sky.heat[cell_at(column, 20)] += 5 * degree }
+  for _ in 0..100 { Climate {}.mix_into(edit sky, no_clouds) }
+  expect 0 < air.mean(sky.heat, 20) - air.mean(dawn.heat, 20) < degree / 2
 }

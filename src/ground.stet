@@ -15,10 +15,10 @@ pub type Elevation = Int where 0 <= it <= max_height * rows_per_height
 // `absorbs` is the share of sunshine that a cover soaks up, `wetness` is the share of that which it
 // spends on evaporating water, and `delay` is about how many steps it keeps its heat for.
 pub table Cover | title: Str   | absorbs: F64 | wetness: F64 | delay: F64 {
-  meadow        | "meadow"     | 0.45         | 0.45         | 120.0
-  field         | "dark field" | 1.0          | 0.05         | 200.0
-  pond          | "pond"       | 0.9          | 0.95         | 400.0
-  garden        | "garden"     | 0.45         | 0.55         | 120.0
+  meadow        | "meadow"     | 0.25         | 0.27         | 120.0
+  field         | "dark field" | 1.0          | 0.09         | 200.0
+  pond          | "pond"       | 0.85         | 0.95         | 400.0
+  garden        | "garden"     | 0.25         | 0.27         | 120.0
 }
 
 // Water doesn't stay on a hill.

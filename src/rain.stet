@@ -16,18 +16,22 @@ const fall_speed = 0.22
 
 // Only cloud that's thicker than this can start to rain, which it does over about this many steps.
 const raining_cloud = 3 * air.gram
-const steps_to_start = 150
+const steps_to_start = 190
 
 // Cloud that rain is already falling through is swept up much sooner.
-const steps_to_sweep = 60
+const steps_to_sweep = 100
 
 // In each step, a drop loses one part in this many of the vapor that its air has room for.
-const steps_to_evaporate = 600
+const steps_to_evaporate = 300
 
+// Gusts too small for the grid give each drop a sideways speed of its own, which widens a shower.
+const max_drift = fine / 16
+
+type Drift = Int where -max_drift <= it <= max_drift
 type Across = Int where 0 <= it < grid.columns * fine
 type Up = Int where 0 <= it < grid.rows * fine
 
-pub data Drop { x: Across, y: Up, water: Amount }
+pub data Drop { x: Across, y: Up, water: Amount, drift: Drift = 0 }
 
 pub fn Drop.column(self) -> Column { @x / fine }
 pub fn Drop.row(self) -> Row { @y / fine }
@@ -70,7 +74,7 @@ pub fn Rain.form(edit self, edit sky: Air, clouds: Layer, edit rng: Rng) {
       sky.heat[cell] += drop_water
       x = cell % grid.columns * fine + rng.below(fine)
       y = cell / grid.columns * fine + rng.below(fine)
-      @drops.push(Drop { x, y, water: drop_water })
+      @drops.push(Drop { x, y, water: drop_water, drift: rng.between(-max_drift, max_drift) })
     }
   }
 }
@@ -88,7 +92,7 @@ pub fn Rain.fall(edit self, breeze: Wind) {
 
   for edit drop in @drops {
     (eastward, upward) = breeze.velocity(drop.column(), drop.row())
-    drop.x = (drop.x + to_fine(eastward)).floor_mod(grid.columns * fine)
+    drop.x = (drop.x + drop.drift + to_fine(eastward)).floor_mod(grid.columns * fine)
 
     // The floor and the ceiling of the slice stop a drop.
     drop.y = (drop.y + to_fine(upward - fall_speed)).clamp(0, grid.rows * fine - 1)

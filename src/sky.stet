@@ -44,7 +44,7 @@ pub fn Sky.step(edit self, land: Ground) {
   @rain.fall(@wind)
   @rain.land(terrain)
   @rain.evaporate(edit @air)
-  @climate.mix_into(edit @air)
+  @climate.mix_into(edit @air, @clouds)
   @clouds = @air.clouds()
 }
 

@@ -6,16 +6,16 @@ import ./ground { Ground }
 import ./sun { Light, Time }
 
 // The heat that a column gets from the full sun in each step.
-const full_sun = 0.075 * F64(air.degree)
+const full_sun = 0.09 * F64(air.degree)
 
 // Slopes face the sun and hilltops are windy, so high ground warms the air faster.
 const gain_per_row = 0.08
 
 // The ground's heat is shared among this many cells above it.
-const surface_rows = 2
+const surface_rows = 3
 
-// Evaporation slows once the air has room for less than this.
-const ample_thirst = F64(3 * air.gram)
+// Evaporation slows once the air has room for less than this, so ponds do best beside warm fields.
+const ample_thirst = F64(7 * air.gram)
 
 pub type Soil { stored: [F64; columns] = [0.0; columns] }
 

@@ -15,7 +15,7 @@ pub type Time = Int where 0 <= it <= dusk
 const max_slant = 0.8
 
 // A cell with this much cloud stops half of the light that enters it.
-const halving_cloud = 2 * air.gram
+const halving_cloud = air.gram * 55 / 10
 
 // The share of daylight that's scattered from the whole sky, and so reaches the deepest shade.
 const skylight = 0.15
