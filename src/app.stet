@@ -1,11 +1,27 @@
 // The state of the game, and what the player can do to it. It knows nothing about the screen.
-import ./climate { Climate }
+import ./day { Day }
 import ./ground { Ground, PlotIndex, Work }
 import ./sky { Sky }
 
-pub data App { sky: Sky, ground: Ground = Ground {}, cursor: PlotIndex = 7 }
+const fast_steps_per_beat = 5
 
-pub fn App.new() -> App { App { sky: Sky.at_dawn(Climate {}, 1) } }
+pub data App {
+  seed: Int,
+  day: Day,
+  sky: Sky,
+  ground: Ground,
+  cursor: PlotIndex = 7,
+  // Each day waits at dawn, so that the player can arrange the ground.
+  is_paused: Bool = true,
+  is_fast: Bool = false,
+}
+
+pub fn App.new(seed: Int) -> App {
+  first = Day.of(seed, 1)
+  var land = Ground {}
+  first.plant(edit land)
+  App { seed, day: first, sky: Sky.at_dawn(first.climate, first.seed), ground: land }
+}
 
 pub fn App.move_left(edit self) { @cursor = (@cursor - 1).floor_mod(ground.plot_count) }
 
@@ -13,6 +29,26 @@ pub fn App.move_right(edit self) { @cursor = (@cursor + 1) % ground.plot_count }
 
 pub fn App.work(edit self, work: Work) { @ground.work_on(@cursor, work) }
 
+pub fn App.is_running(self) -> Bool { not @is_paused and not @sky.is_dusk() }
+
+// Lets one beat of real time go by.
 pub fn App.tick(edit self) {
-  if not @sky.is_dusk() { @sky.step(@ground) }
+  steps = if @is_fast { fast_steps_per_beat } else { 1 }
+  for _ in 0..steps {
+    if @is_running() { @sky.step(@ground) }
+  }
 }
+
+// Goes back to this day's dawn, with the ground as it is now.
+pub fn App.retry_day(edit self) {
+  @sky = Sky.at_dawn(@day.climate, @day.seed)
+  @is_paused = true
+}
+
+pub fn App.next_day(edit self) {
+  @day = Day.of(@seed, @day.number + 1)
+  @day.plant(edit @ground)
+  @retry_day()
+}
+
+pub fn App.gardens_watered(self) -> Size { @day.gardens_watered(@sky.rain.gauges) }

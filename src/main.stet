@@ -10,7 +10,11 @@ import ./app { App }
 import ./view
 
 // Arrange fields, ponds and hills, and grow an afternoon thunderstorm.
-data Options is cli.Cli {}
+data Options {
+  seed: Int?,  // play the same days as any other game with this seed
+}
+
+Options is cli.Cli { seed as "--seed N" }
 
 // How long the program has to finish after a signal such as SIGTERM.
 const time_to_stop = 5s
@@ -29,8 +33,8 @@ fn run_on_screen(edit app: App) -> ui.Ending {
 }
 
 fn main() -> u8 {
-  _ = cli.read<Options>("thunderhead") catch e { return cli.report(e) }
-  var app = App.new()
+  options = cli.read<Options>("thunderhead") catch e { return cli.report(e) }
+  var app = App.new(options.seed else Random.below(Int.max_value()))
   ending = run_on_screen(edit app) catch e {
     return io.report(1, "thunderhead: can't use the terminal: {e}")
   }

@@ -3,7 +3,7 @@ import sockets { FakeSignals }
 import system { FakeEnv, FakeLog, FakeStdin, FakeStdout }
 import unix { FakeTerminal }
 
-with Env = FakeEnv.new(),
+with Env = FakeEnv { arguments: ["--seed", "1"] },
   Log = FakeLog.new(),
   Signals = FakeSignals.new(),
   Stdin = FakeStdin { input: [], stays_open: true },

@@ -1,6 +1,7 @@
 // The rows below the picture: each plot's symbol, the cursor, and the rain gauges.
 import shading
 import extra/tui { Frame, Style }
+import ./day
 import ./ground { Cover, Ground, PlotIndex, plot_count }
 import ./palette
 import ./picture
@@ -8,11 +9,12 @@ import ./picture
 // Each plot needs room for its symbol and the cursor's brackets.
 pub const min_width = 3 * plot_count
 
-table symbol(cover: Cover) -> Str {
-  :meadow => "\""
-  :field  => "="
-  :pond   => "~"
-  :garden => ","
+table symbol(cover: Cover, has_had_drink: Bool) -> Str {
+  :meadow | _     => "\""
+  :field  | _     => "="
+  :pond   | _     => "~"
+  :garden | false => "i"
+  :garden | true  => "✿"
 }
 
 // Returns the first character whose center is in this plot, which is where the picture starts it.
@@ -20,7 +22,7 @@ fn start_of(plot: Int, width: Size) -> Int {
   (2 * plot * width + plot_count - 1) / (2 * plot_count)
 }
 
-pub fn draw_plots(edit frame: Frame, land: Ground, cursor: PlotIndex) {
+pub fn draw_plots(edit frame: Frame, land: Ground, gauges: [Size; plot_count], cursor: PlotIndex) {
   for index, plot in land.plots {
     (start, end) = (start_of(index, frame.columns), start_of(index + 1, frame.columns))
     color = palette.cover_color(plot.cover)
@@ -31,7 +33,12 @@ pub fn draw_plots(edit frame: Frame, land: Ground, cursor: PlotIndex) {
 
     for column in start..end {
       is_edge = column == start or column == end - 1
-      frame.put(column, 0, if is_edge { " " } else { symbol(plot.cover) }, style)
+      frame.put(
+        column,
+        0,
+        if is_edge { " " } else { symbol(plot.cover, day.has_had_drink(gauges[index])) },
+        style,
+      )
     }
 
     if index == cursor {

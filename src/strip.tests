@@ -13,8 +13,15 @@ test "the plots have their symbols, and the cursor has brackets" {
   var frame = Frame.new((80, 1)), land = Ground {}
   land.plots[1] = Plot { cover: :field }
   land.plots[2] = Plot { cover: :pond }
-  draw_plots(edit frame, land, 1)
+  draw_plots(edit frame, land, [0; plot_count], 1)
   expect frame.text().starts_with(` """ [===] ~~~  """ `)
+}
+
+test "a garden flowers once it has had a drink" {
+  var frame = Frame.new((80, 1)), gauges: [Size; plot_count] = [0; plot_count]
+  (gauges[0], gauges[1]) = (59, 60)
+  draw_plots(edit frame, Ground { plots: [Plot { cover: :garden }; plot_count] }, gauges, 9)
+  expect frame.text().starts_with(" iii  ✿✿✿  iii ")
 }
 
 test "each gauge is below its plot" {

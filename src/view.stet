@@ -1,6 +1,8 @@
 // What the screen shows, and what each key does.
 import extra/term_ui as ui
+import extra/tui { Style }
 import ./app { App }
+import ./day
 import ./picture
 import ./strip
 import ./sun
@@ -18,25 +20,56 @@ pub fn show(edit app: App) {
       )
     }
 
-    if ui.every("weather", beat) { app.tick() }
+    if app.is_running() and ui.every("weather", beat) { app.tick() }
     show_game(app, columns)
     handle_ground_keys(edit app)
+    handle_day_keys(edit app)
   })
 
   if ui.is_pressed(:char('q')) { ui.quit() }
 }
 
 fn show_game(app: App, columns: Size) {
-  ui.label(sun.clock(app.sky.time))
+  status_line(app)
   ui.canvas((edit frame) => picture.draw(edit frame, app.sky, app.ground))
-  ui.canvas(height: :fixed(1), (edit frame) => strip.draw_plots(edit frame, app.ground, app.cursor))
+  ui.canvas(
+    height: :fixed(1),
+    (edit frame) => strip.draw_plots(edit frame, app.ground, app.sky.rain.gauges, app.cursor),
+  )
   readings = strip.readings(app.sky.rain.gauges, columns)
   ui.canvas(
     height: :fixed(strip.line_count(readings)),
     (edit frame) => strip.draw_gauges(edit frame, readings),
   )
-  ui.label("Plot {app.cursor + 1}: {app.ground.plots[app.cursor].title()}")
-  ui.label("←→ move  f field  p pond  m meadow  ↑↓ hill  q quit")
+  ui.label("←→ f field p pond m meadow ↑↓ hill  Space run  s speed  r retry  n next  q quit")
+}
+
+fn status_line(app: App) {
+  pace = if app.sky.is_dusk() {
+    "dusk"
+  } else if app.is_paused {
+    "paused"
+  } else if app.is_fast {
+    "fast"
+  } else {
+    ""
+  }
+
+  ui.row(gap: 2, () => {
+    ui.label("Day {app.day.number}  {sun.clock(app.sky.time)} {pace.pad_end(6)}", style: Style {
+      bold: true,
+    })
+
+    ui.label("Plot {app.cursor + 1}: {app.ground.plots[app.cursor].title()}", width: :fill)
+    ui.label("Gardens {app.gardens_watered()}/{day.garden_count}", style: Style { bold: true })
+  })
+}
+
+fn handle_day_keys(edit app: App) {
+  if ui.is_pressed(:char(' ')) { app.is_paused = not app.is_paused }
+  if ui.is_pressed(:char('s')) { app.is_fast = not app.is_fast }
+  if ui.is_pressed(:char('r')) { app.retry_day() }
+  if ui.is_pressed(:char('n')) { app.next_day() }
 }
 
 fn handle_ground_keys(edit app: App) {

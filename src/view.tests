@@ -5,12 +5,36 @@ const down = "\x1b[B"
 const right = "\x1b[C"
 const left = "\x1b[D"
 
-// Returns the text on the screen after these keys are typed.
+// This game's first gardens are away from the cursor.
+const seed = 1
+
+type Player { app: App, session: ui.Session }
+
+fn Player.new(size: (Int, Int) = (80, 24)) -> Player {
+  var player = Player { app: App.new(seed), session: ui.Session.new(size) }
+  _ = player.screen()
+  player
+}
+
+fn Player.screen(edit self) -> Text {
+  @session.render((edit provider) => with ui.View = edit provider { show(edit @app) }).text()
+}
+
+fn Player.press(edit self, keys: Str) -> Text {
+  @session.send_keys(keys)
+  @screen()
+}
+
+fn Player.wait(edit self, beats: Int) {
+  for _ in 0..beats {
+    @session.advance(beat)
+    _ = @screen()
+  }
+}
+
 fn screen_after(keys: Str) -> Text {
-  var app = App.new(), session = ui.Session.new((80, 24))
-  session.send_keys(keys)
-  frame = session.render((edit provider) => with ui.View = edit provider { show(edit app) })
-  frame.text()
+  var player = Player()
+  player.press(keys)
 }
 
 test "the keys change the plot under the cursor" {
@@ -26,11 +50,25 @@ test "the cursor wraps around the edges" {
   expect screen_after(right.repeat(9)).contains("Plot 1:")
 }
 
-test "a window that's too small says so, and q still works" {
-  var app = App.new(), session = ui.Session.new(each((47, 24), (80, 11)))
-  frame = session.render((edit provider) => with ui.View = edit provider { show(edit app) })
-  expect frame.text().contains("at least 48 by 12")
-  session.send_keys("q")
-  _ = session.render((edit provider) => with ui.View = edit provider { show(edit app) })
-  expect session.has_quit()
+test "a window that's too small says so, the weather waits, and q still works" {
+  var player = Player(each((47, 24), (80, 11)))
+  player.app.is_paused = false
+  player.wait(3)
+  expect player.screen().contains("at least 48 by 12") and player.app.sky.time == 0
+  _ = player.press("q")
+  expect player.session.has_quit()
+}
+
+test "Space starts and pauses the day, s speeds it up, and r and n go to a dawn" {
+  var player = Player()
+  player.wait(4)
+  expect player.press(" ").contains("06:00")
+  player.wait(4)
+  expect player.press("s").contains("06:01")
+  player.wait(4)
+  expect player.press(" ").contains("06:06 paused")
+  player.wait(4)
+  expect player.screen().contains("06:06 paused")
+  expect player.press("r").contains("Day 1  06:00 paused")
+  expect player.press("n").contains("Day 2  06:00 paused")
 }

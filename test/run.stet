@@ -25,13 +25,17 @@ fn main() {
     input_permit: exec.any_input(),
   }
 
-  // To pass arguments, write "{program} ARG" in place of `program`.
   :started(child) = exec.start(program, options) else panic("it didn't start")
   terminal = Exec.stream(child, :input) else panic("it has no terminal")
   var screen = tui.Pane.new(80, 24, 0)
-  wait_for(terminal, edit screen, "Plot 8: meadow")
+  wait_for(terminal, edit screen, "Plot 8:")
+
+  // The first plot is never a garden.
+  terminal.add("\x1b[D".repeat(7).bytes)
   terminal.add("f".bytes)
-  wait_for(terminal, edit screen, "Plot 8: dark field")
+  wait_for(terminal, edit screen, "Plot 1: dark field")
+  terminal.add("s ".bytes)
+  wait_for(terminal, edit screen, "Day 1  07:")
   terminal.add("q".bytes)
 
   // Read to the end, since it can't end while the terminal's buffer is full.
