@@ -1,5 +1,6 @@
 // The state of the game, and what the player can do to it. It knows nothing about the screen.
 import ./day { Day }
+import ./diary { Diary }
 import ./ground { Ground, PlotIndex, Work }
 import ./sky { Sky }
 
@@ -10,10 +11,12 @@ pub data App {
   day: Day,
   sky: Sky,
   ground: Ground,
+  diary: Diary = Diary {},
   cursor: PlotIndex = 7,
   // Each day waits at dawn, so that the player can arrange the ground.
   is_paused: Bool = true,
   is_fast: Bool = false,
+  is_showing_help: Bool = false,
 }
 
 pub fn App.new(seed: Int) -> App {
@@ -29,19 +32,25 @@ pub fn App.move_right(edit self) { @cursor = (@cursor + 1) % ground.plot_count }
 
 pub fn App.work(edit self, work: Work) { @ground.work_on(@cursor, work) }
 
-pub fn App.is_running(self) -> Bool { not @is_paused and not @sky.is_dusk() }
+pub fn App.is_running(self) -> Bool {
+  not @is_paused and not @is_showing_help and not @sky.is_dusk()
+}
 
 // Lets one beat of real time go by.
 pub fn App.tick(edit self) {
   steps = if @is_fast { fast_steps_per_beat } else { 1 }
   for _ in 0..steps {
-    if @is_running() { @sky.step(@ground) }
+    if @is_running() {
+      @sky.step(@ground)
+      @diary.observe(@sky, @ground)
+    }
   }
 }
 
 // Goes back to this day's dawn, with the ground as it is now.
 pub fn App.retry_day(edit self) {
   @sky = Sky.at_dawn(@day.climate, @day.seed)
+  @diary = Diary {}
   @is_paused = true
 }
 

@@ -62,3 +62,15 @@ pub fn Sky.lightness(self) -> Lightness {
 pub fn Sky.cloud_top(self) -> Int? {
   try @clouds.find_last_where(cloud => cloud > 0) / grid.columns
 }
+
+// Returns how much the air below the lid has gained since dawn, on average. That counts its vapor,
+// whose heat a cloud gets back.
+pub fn Sky.saved_heat(self) -> Int {
+  var gained = 0
+  for row in 0..climate.lid_bottom {
+    dawn = @climate.parcel(row)
+    gained += air.mean(@air.heat, row) - dawn.heat + air.mean(@air.water, row) - dawn.water
+  }
+
+  gained / climate.lid_bottom
+}

@@ -16,5 +16,5 @@ test "the morning sun starts an updraft over a dark field among meadows" {
     .filled_by(grid.columns, column => sky.wind.velocity(column, 1).1)
     .find_max_by(upward => upward)
   expect strongest is some(column) and land.cover(column) == :field
-  expect sky.cloud_top() is none
+  expect sky.cloud_top() is none and sky.saved_heat() > 0
 }

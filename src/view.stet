@@ -3,12 +3,14 @@ import extra/term_ui as ui
 import extra/tui { Style }
 import ./app { App }
 import ./day
+import ./help
 import ./picture
 import ./strip
 import ./sun
 
 const beat = 50ms
 const min_rows = 12
+const keys = "←→ move  f field  p pond  m meadow  ↑↓ hill  Space run  s speed  ? help  q quit"
 
 // This runs again after every key or timer, so the state changes only inside a handler.
 pub fn show(edit app: App) {
@@ -24,6 +26,7 @@ pub fn show(edit app: App) {
     show_game(app, columns)
     handle_ground_keys(edit app)
     handle_day_keys(edit app)
+    if app.is_showing_help and help.show() { app.is_showing_help = false }
   })
 
   if ui.is_pressed(:char('q')) { ui.quit() }
@@ -41,7 +44,17 @@ fn show_game(app: App, columns: Size) {
     height: :fixed(strip.line_count(readings)),
     (edit frame) => strip.draw_gauges(edit frame, readings),
   )
-  ui.label("←→ f field p pond m meadow ↑↓ hill  Space run  s speed  r retry  n next  q quit")
+  ui.text(commentary(app), style: Style { color: :yellow })
+  ui.text(keys, style: Style { dim: true })
+}
+
+fn commentary(app: App) -> Text {
+  if app.sky.is_dusk() {
+    return app.diary.verdict(app.gardens_watered(), app.sky.rain.gauges.sum())
+  }
+
+  if app.sky.time > 0 { return app.diary.news(app.sky) }
+  "Each garden (iii) wants {day.drink} drops. Lay out fields and ponds, then press Space."
 }
 
 fn status_line(app: App) {
@@ -70,6 +83,7 @@ fn handle_day_keys(edit app: App) {
   if ui.is_pressed(:char('s')) { app.is_fast = not app.is_fast }
   if ui.is_pressed(:char('r')) { app.retry_day() }
   if ui.is_pressed(:char('n')) { app.next_day() }
+  if ui.is_pressed(:char('?')) { app.is_showing_help = true }
 }
 
 fn handle_ground_keys(edit app: App) {

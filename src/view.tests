@@ -72,3 +72,22 @@ test "Space starts and pauses the day, s speeds it up, and r and n go to a dawn"
   expect player.press("r").contains("Day 1  06:00 paused")
   expect player.press("n").contains("Day 2  06:00 paused")
 }
+
+test "the help holds the weather and the ground until it's closed" {
+  var player = Player()
+  expect player.press(" ?f").contains("pond: dampens the air")
+  player.wait(3)
+  expect player.press("?").contains("Plot 8: meadow") and player.app.sky.time == 0
+  player.wait(3)
+  expect player.screen().contains("Sunshine is lifting bubbles")
+}
+
+test "no keys or sizes break the screen" (choices: List<u8>, width: u8, height: u8) {
+  var player = Player((Int(width) / 2, Int(height) / 8))
+  for choice in choices.first_items(12) {
+    events = player.session.active_events()
+    player.session.send_event(events[choice % events.size])
+    player.wait(1)
+    expect player.app.ground.plots.count(plot => plot.cover is :garden) == 3
+  }
+}

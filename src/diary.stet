@@ -1,0 +1,61 @@
+// Notes the day's milestones as they happen, and says how the day is going.
+import ./air
+import ./climate
+import ./day
+import ./ground { Ground }
+import ./rain { Drop }
+import ./sky { Sky }
+import ./sun { Time }
+
+// A puff can bulge a few rows past the lid and sink back. One that gets this high is free of it.
+const free_row = climate.lid_top + 8
+
+// Outflow is at least this much colder than the rest of its row.
+const outflow_chill = 2 * air.degree
+
+pub data Diary { first_cloud: Time? = none, breakthrough: Time? = none, outflow: Time? = none }
+
+pub fn Diary.observe(edit self, weather: Sky, land: Ground) {
+  top = weather.cloud_top() else return
+  if @first_cloud is none { @first_cloud = weather.time }
+  if @breakthrough is none and top >= free_row { @breakthrough = weather.time }
+  if @breakthrough is not none
+      and @outflow is none
+      and weather.rain.drops.any(drop => is_in_outflow(drop, weather, land)) {
+    @outflow = weather.time
+  }
+}
+
+fn is_in_outflow(drop: Drop, weather: Sky, land: Ground) -> Bool {
+  drop.row() == land.elevation(drop.column())
+    and weather.air.heat[drop.cell()] <= air.mean(weather.air.heat, drop.row()) - outflow_chill
+}
+
+// Returns a line about a day that's under way.
+pub fn Diary.news(self, weather: Sky) -> Text {
+  if @outflow is some(time) {
+    return "Cold outflow hit the ground at {sun.clock(time)}. It may lift new towers as it spreads."
+  }
+
+  if @breakthrough is some(time) { return "A cloud broke through the lid at {sun.clock(time)}!" }
+  saved = "Heat saved: {(F64(weather.saved_heat()) / F64(air.degree)).to_fixed(1)}°"
+  if @first_cloud is none {
+    return "Sunshine is lifting bubbles of warm, damp air. {saved}"
+  }
+
+  "The warm lid is holding, and puffs only shade the ground. {saved}"
+}
+
+// Returns a line about a day that's over, with advice if it went badly.
+pub fn Diary.verdict(self, watered: Size, total_drops: Int) -> Text {
+  if watered == day.garden_count { return "Every garden got a drink! Press n for the next day." }
+  advice = if @breakthrough is none {
+    "The lid held. Try a block of dark fields among ponds."
+  } else if total_drops < day.garden_count * day.drink {
+    "The storm was weak. Ponds feed it, and fields start it sooner."
+  } else {
+    "{watered} of {day.garden_count} got a drink. Storms stand over fields and hills."
+  }
+
+  "{advice} Press r to retry."
+}

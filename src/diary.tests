@@ -1,0 +1,29 @@
+import ./climate { Climate }
+
+fn news_at_dawn(notes: Diary) -> Text { notes.news(Sky.at_dawn(Climate {}, 1)) }
+
+test "the news is of the latest milestone" {
+  expect news_at_dawn(Diary {}).ends_with("damp air. Heat saved: 0.0°")
+  expect news_at_dawn(Diary { first_cloud: 5 }).starts_with("The warm lid is holding")
+  expect news_at_dawn(Diary { first_cloud: 5, breakthrough: 1680 }).ends_with("lid at 13:00!")
+  expect news_at_dawn(Diary { first_cloud: 5, breakthrough: 1680, outflow: 1800 }).contains("13:30")
+}
+
+test "a clear sky has no milestones" {
+  var notes = Diary {}
+  notes.observe(Sky.at_dawn(Climate {}, 1), Ground {})
+  expect notes == Diary {}
+}
+
+test "the verdict says what went wrong, on one line of 80 columns" {
+  stormy = Diary { breakthrough: 1680 }
+  verdicts = [
+    Diary {}.verdict(0, 0),
+    stormy.verdict(0, 50),
+    stormy.verdict(2, 900),
+    stormy.verdict(3, 900),
+  ]
+  for index, start in ["The lid held", "The storm was weak", "2 of 3 got", "Every garden"] {
+    expect verdicts[index].starts_with(start) and verdicts[index].size <= 80
+  }
+}
