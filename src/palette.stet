@@ -1,5 +1,6 @@
 // The color of each point of the scene.
 import shading { Rgb, rgb, saturate, smoothstep, vec2 }
+import ./billows
 import ./grid { columns, rows }
 import ./ground { Cover }
 import ./scene { Scene, Spot }
@@ -31,8 +32,8 @@ const twilight = Mood {
   land: hex(0xc0a0a8),
 }
 
-const lid_haze = hex(0xf5b478)
-const warm_air = hex(0xffe6a0)
+const lid_haze = hex(0xffb25c)
+const warm_air = hex(0xffeec4)
 const cold_air = hex(0x125a8c)
 const rain_gloom = hex(0x3a4866)
 const subsoil = hex(0x6b5536)
@@ -46,9 +47,10 @@ pub fn cover_color(cover: Cover) -> Rgb {
   }
 }
 
-pub type Palette { mood: Mood, sun_at: shading.Vec2 }
+pub type Palette { mood: Mood, sun_at: shading.Vec2, stretch: F32 }
 
-pub fn Palette.at(time: sun.Time) -> Palette {
+// `stretch` is a cell's height on the screen over its width, which keeps the sun round.
+pub fn Palette.at(time: sun.Time, stretch: F32) -> Palette {
   height = F32(sun.height(time))
   day = smoothstep(0.0, 0.55, height)
   mood = Mood {
@@ -61,7 +63,7 @@ pub fn Palette.at(time: sun.Time) -> Palette {
   }
 
   across = 0.05 + 0.9 * F32(sun.progress(time))
-  Palette { mood, sun_at: vec2(across * F32(columns), 1.0 + height * F32(rows - 4)) }
+  Palette { mood, sun_at: vec2(across * F32(columns), 1.0 + height * F32(rows - 4)), stretch }
 }
 
 pub fn Palette.color(self, view: Scene, x: F32, y: F32) -> Rgb {
@@ -69,7 +71,14 @@ pub fn Palette.color(self, view: Scene, x: F32, y: F32) -> Rgb {
   if y < surface { return @earth(view, x, surface, surface - y) }
 
   spot = view.spot(x, y)
-  @clear_air(spot, x, y).mix(@cloud(spot, x, y), cloud_opacity(spot, x, y))
+  behind = @clear_air(spot, x, y)
+  if spot.cloud <= 0.0 { return behind }
+
+  opacity = smoothstep(0.0, 0.6, spot.cloud)
+  match billows.height_on_lump(view, vec2(x, y)) {
+    some(height) => behind.mix(@cloud(spot, height), opacity)
+    none => behind.mix(@cloud(spot, 0.0), 0.45 * opacity)
+  }
 }
 
 fn Palette.earth(self, view: Scene, x: F32, surface: F32, depth: F32) -> Rgb {
@@ -79,28 +88,21 @@ fn Palette.earth(self, view: Scene, x: F32, surface: F32, depth: F32) -> Rgb {
 
 fn Palette.clear_air(self, spot: Spot, x: F32, y: F32) -> Rgb {
   altitude = y / F32(rows)
-  from_sun = (vec2(x, y) - @sun_at).length()
+  from_sun = vec2(x - @sun_at.x, (y - @sun_at.y) * @stretch).length()
   glare = max(smoothstep(2.6, 1.8, from_sun), 0.45 * (-from_sun / 5.0).exp())
 
   // Waves ripple the warmth of the upper air, which would only distract from the bubbles.
   warmth = spot.warmth * smoothstep(0.42, 0.22, altitude)
   color = @mood.horizon
     .mix(@mood.zenith, saturate(altitude).sqrt())
-    .mix(lid_haze, 0.36 * spot.lid)
-    .mix(warm_air, 0.55 * smoothstep(0.1, 2.2, warmth))
+    .mix(lid_haze, 0.55 * spot.lid)
+    .mix(warm_air, 0.55 * saturate((warmth - 0.1) / 1.6))
     .mix(cold_air, 0.6 * smoothstep(0.5, 3.0, -warmth))
     .mix(rain_gloom, 0.6 * saturate(spot.rain / 1.5))
   (color * (0.76 + 0.24 * spot.light)).mix(@mood.sun, glare)
 }
 
-fn Palette.cloud(self, spot: Spot, x: F32, y: F32) -> Rgb {
-  lit = saturate(smoothstep(0.12, 0.8, spot.light).sqrt() + 0.2 * (billows(x, y) - 0.5))
-  @mood.shaded_cloud.mix(@mood.lit_cloud, lit)
+fn Palette.cloud(self, spot: Spot, height_on_lump: F32) -> Rgb {
+  lit = smoothstep(0.1, 0.95, spot.light).sqrt() * 0.88 + 0.05 + 0.15 * height_on_lump
+  @mood.shaded_cloud.mix(@mood.lit_cloud, saturate(lit))
 }
-
-// The billows only roughen cloud that's there. Clear air stays clear.
-pub fn cloud_opacity(spot: Spot, x: F32, y: F32) -> F32 {
-  smoothstep(0.0, 0.7, spot.cloud * (0.5 + billows(x, y)))
-}
-
-fn billows(x: F32, y: F32) -> F32 { shading.noise(vec2(x, y) * 0.55) }

@@ -16,7 +16,9 @@ const raindrop: tui.Color = :rgb(190, 220, 255)
 // Each character is two pixels, one above the other.
 pub fn draw(edit frame: Frame, weather: Sky, land: Ground) {
   view = Scene.of(weather, land)
-  colors = Palette.at(weather.time)
+  cell_width = F32(frame.columns) / F32(grid.columns)
+  cell_height = 2.0 * F32(frame.rows) / F32(grid.rows)
+  colors = Palette.at(weather.time, cell_height / cell_width)
   has_drop = characters_with_drops(frame, weather)
   for row in 0..frame.rows {
     for column in 0..frame.columns {
