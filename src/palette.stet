@@ -66,6 +66,10 @@ pub fn Palette.at(time: sun.Time, stretch: F32) -> Palette {
   Palette { mood, sun_at: vec2(across * F32(columns), 1.0 + height * F32(rows - 4)), stretch }
 }
 
+pub fn Palette.distance_to_sun(self, x: F32, y: F32) -> F32 {
+  vec2(x - @sun_at.x, (y - @sun_at.y) * @stretch).length()
+}
+
 pub fn Palette.color(self, view: Scene, x: F32, y: F32) -> Rgb {
   surface = view.surface(x)
   if y < surface { return @earth(view, x, surface, surface - y) }
@@ -88,7 +92,7 @@ fn Palette.earth(self, view: Scene, x: F32, surface: F32, depth: F32) -> Rgb {
 
 fn Palette.clear_air(self, spot: Spot, x: F32, y: F32) -> Rgb {
   altitude = y / F32(rows)
-  from_sun = vec2(x - @sun_at.x, (y - @sun_at.y) * @stretch).length()
+  from_sun = @distance_to_sun(x, y)
   glare = max(smoothstep(2.6, 1.8, from_sun), 0.45 * (-from_sun / 5.0).exp())
 
   // Waves ripple the warmth of the upper air, which would only distract from the bubbles.

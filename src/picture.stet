@@ -1,64 +1,134 @@
 // Draws the scene on a frame of any size.
+import colors { ColorSupport }
+import random
 import shading { Rgb }
 import extra/tui { Frame, Style }
 import ./grid
 import ./ground { Ground }
+import ./lightning { Bolt }
 import ./palette { Palette }
-import ./rain
+import ./rain { Drop }
 import ./scene { Scene }
+import ./sketch
 import ./sky { Sky }
 
 // How many cells' depth of earth is shown below level ground.
 const depth_shown: F32 = 1.2
 
-const raindrop: tui.Color = :rgb(190, 220, 255)
+// What's too thin for pixels is drawn over them as a character.
+table Mark       | glyph: Str | color: tui.Color {
+  raindrop       | "╎"        | :rgb(190, 220, 255)
+  bolt_leftward  | "\u{2571}" | :rgb(255, 250, 150)
+  bolt_rightward | "\u{2572}" | :rgb(255, 250, 150)
+}
 
-// Each character is two pixels, one above the other.
-pub fn draw(edit frame: Frame, weather: Sky, land: Ground) {
+pub fn draw(edit frame: Frame, weather: Sky, land: Ground, support: ColorSupport) {
+  if frame.columns == 0 or frame.rows == 0 { return }
+
   view = Scene.of(weather, land)
   cell_width = F32(frame.columns) / F32(grid.columns)
   cell_height = 2.0 * F32(frame.rows) / F32(grid.rows)
-  colors = Palette.at(weather.time, cell_height / cell_width)
-  has_drop = characters_with_drops(frame, weather)
+  paints = Palette.at(weather.time, cell_height / cell_width)
+  marks = marks_of(frame, view, weather)
   for row in 0..frame.rows {
     for column in 0..frame.columns {
-      x = (F32(column) + 0.5) / F32(frame.columns) * F32(grid.columns)
-      upper = colors.color(view, x, height_at(frame, F32(row) + 0.25))
-      lower = colors.color(view, x, height_at(frame, F32(row) + 0.75))
-      (top, bottom) = (to_color(upper), to_color(lower))
+      x = across_at(frame, column)
+      (upper, lower) = (height_at(frame, row, 0.25), height_at(frame, row, 0.75))
+      character = match support {
+        :true_color =>
+          pixels(to_color(paints.color(view, x, upper)), to_color(paints.color(view, x, lower)))
+        :ansi256 => pixels(
+          sketch.ink_at(view, paints, x, upper).pixel(view.time),
+          sketch.ink_at(view, paints, x, lower).pixel(view.time),
+        )
+        :ansi16 | :no_color | :plain =>
+          lettered(sketch.ink_at(view, paints, x, upper), sketch.ink_at(view, paints, x, lower))
+      }
 
-      // Rain is hidden until it falls out of its cloud.
-      is_clear = view.spot(x, height_at(frame, F32(row) + 0.5)).cloud < 0.5
-      if has_drop[row * frame.columns + column] and is_clear {
-        frame.put(column, row, "╎", Style {
-          color: raindrop,
-          background: to_color(upper.mix(lower, 0.5)),
+      if marks.get((column, row)) is some(mark) {
+        frame.put(column, row, mark.glyph, Style {
+          ..character.style,
+          color: mark.color,
+          bold: mark != :raindrop,
         })
-      } else if top == bottom {
-        frame.put(column, row, " ", Style { background: bottom })
       } else {
-        frame.put(column, row, "▀", Style { color: top, background: bottom })
+        frame.put(column, row, character.glyph, character.style)
       }
     }
   }
 }
 
-// Returns the height in the scene of a point that's this many rows down the frame.
-fn height_at(frame: Frame, row: F32) -> F32 {
-  F32(grid.rows) - row / F32(frame.rows) * (F32(grid.rows) + depth_shown)
-}
+data Character { glyph: Str, style: Style }
 
-fn characters_with_drops(frame: Frame, weather: Sky) -> List<Bool> {
-  var has_drop = List.filled(frame.columns * frame.rows, false)
-  if has_drop.is_empty() { return has_drop }
-  for drop in weather.rain.drops {
-    column = drop.x * frame.columns / (grid.columns * rain.fine)
-    down = (F32(grid.rows) - F32(drop.y) / F32(rain.fine)) / (F32(grid.rows) + depth_shown)
-    row = (down * F32(frame.rows)).to_int_clamped(0, frame.rows - 1)
-    has_drop[row * frame.columns + column] = true
+// A character holds two pixels, one above the other.
+fn pixels(top: tui.Color, bottom: tui.Color) -> Character {
+  if top == bottom {
+    return Character { glyph: " ", style: Style { background: bottom } }
   }
 
-  has_drop
+  Character { glyph: "▀", style: Style { color: top, background: bottom } }
+}
+
+// A character can show only one of its two inks, and the lid is thin enough to be in either.
+fn lettered(top: sketch.Ink, bottom: sketch.Ink) -> Character {
+  ink = if bottom.glyph.is_blank() { top } else { bottom }
+  Character { glyph: ink.glyph, style: Style { color: ink.color } }
+}
+
+fn across_at(frame: Frame, column: Int) -> F32 {
+  (F32(column) + 0.5) / F32(frame.columns) * F32(grid.columns)
+}
+
+// Returns the height in the scene of a point that's this share of the way down a row of the frame.
+fn height_at(frame: Frame, row: Int, down: F32) -> F32 {
+  F32(grid.rows) - (F32(row) + down) / F32(frame.rows) * (F32(grid.rows) + depth_shown)
+}
+
+fn row_at(frame: Frame, height: F32) -> Int {
+  down = (F32(grid.rows) - height) / (F32(grid.rows) + depth_shown)
+  (down * F32(frame.rows)).to_int_clamped(0, frame.rows - 1)
+}
+
+// Marks by their column and row in the frame.
+type Marks = Map<(Int, Int), Mark>
+
+fn marks_of(frame: Frame, view: Scene, weather: Sky) -> Marks {
+  var marks = Marks()
+  for drop in weather.rain.drops { mark_drop(edit marks, frame, view, drop) }
+  if lightning.bolt(weather.rain.drops, weather.time) is some(bolt) {
+    mark_bolt(edit marks, frame, view, bolt)
+  }
+
+  marks
+}
+
+// A drop is hidden until it falls out of its cloud, and again in the character that has the ground.
+fn mark_drop(edit marks: Marks, frame: Frame, view: Scene, drop: Drop) {
+  column = drop.x * frame.columns / (grid.columns * rain.fine)
+  row = row_at(frame, F32(drop.y) / F32(rain.fine))
+  is_clear = view.spot(across_at(frame, column), height_at(frame, row, 0.5)).cloud < 0.5
+  if is_clear and is_above_ground(frame, view, column, row) { marks[(column, row)] = :raindrop }
+}
+
+fn mark_bolt(edit marks: Marks, frame: Frame, view: Scene, bolt: Bolt) {
+  var rng = random.new(bolt.seed), was_rightward = false
+  var column = bolt.column * frame.columns / grid.columns
+  var row = row_at(frame, F32(lightning.top_row))
+  while is_above_ground(frame, view, column, row) {
+    // A stroke that turns back stays in its column, so that the two meet at a corner.
+    is_rightward = rng.chance(0.5)
+    if is_rightward == was_rightward {
+      column += if is_rightward { 1 } else { -1 }
+    }
+
+    marks[(column, row)] = if is_rightward { :bolt_rightward } else { :bolt_leftward }
+    was_rightward = is_rightward
+    row += 1
+  }
+}
+
+fn is_above_ground(frame: Frame, view: Scene, column: Int, row: Int) -> Bool {
+  height_at(frame, row, 0.75) >= view.surface(across_at(frame, column))
 }
 
 // Colors are rounded to steps of 4, so that fewer characters change from one frame to the next.

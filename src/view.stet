@@ -1,4 +1,5 @@
 // What the screen shows, and what each key does.
+import colors { ColorSupport }
 import extra/term_ui as ui
 import extra/tui { Style }
 import ./app { App }
@@ -13,7 +14,7 @@ const min_rows = 12
 const keys = "←→ move  f field  p pond  m meadow  ↑↓ hill  Space run  s speed  ? help  q quit"
 
 // This runs again after every key or timer, so the state changes only inside a handler.
-pub fn show(edit app: App) {
+pub fn show(edit app: App, support: ColorSupport) {
   ui.with_size((columns, rows) => {
     // The weather waits, so that the player misses none of it.
     if columns < strip.min_width or rows < min_rows {
@@ -23,7 +24,7 @@ pub fn show(edit app: App) {
     }
 
     if app.is_running() and ui.every("weather", beat) { app.tick() }
-    show_game(app, columns)
+    show_game(app, columns, support)
     handle_ground_keys(edit app)
     handle_day_keys(edit app)
     if app.is_showing_help and help.show() { app.is_showing_help = false }
@@ -32,9 +33,9 @@ pub fn show(edit app: App) {
   if ui.is_pressed(:char('q')) { ui.quit() }
 }
 
-fn show_game(app: App, columns: Size) {
+fn show_game(app: App, columns: Size, support: ColorSupport) {
   status_line(app)
-  ui.canvas((edit frame) => picture.draw(edit frame, app.sky, app.ground))
+  ui.canvas((edit frame) => picture.draw(edit frame, app.sky, app.ground, support))
   ui.canvas(
     height: :fixed(1),
     (edit frame) => strip.draw_plots(edit frame, app.ground, app.sky.rain.gauges, app.cursor),

@@ -17,7 +17,9 @@ fn Player.new(size: (Int, Int) = (80, 24)) -> Player {
 }
 
 fn Player.screen(edit self) -> Text {
-  @session.render((edit provider) => with ui.View = edit provider { show(edit @app) }).text()
+  @session
+    .render((edit provider) => with ui.View = edit provider { show(edit @app, :true_color) })
+    .text()
 }
 
 fn Player.press(edit self, keys: Str) -> Text {

@@ -9,7 +9,9 @@ fn verify(holds: Bool, rule: Str) {
 
 fn screen_after(edit game: App, edit session: ui.Session, keys: Str) -> Text {
   session.send_keys(keys)
-  session.render((edit provider) => with ui.View = edit provider { view.show(edit game) }).text()
+  session
+    .render((edit provider) => with ui.View = edit provider { view.show(edit game, :true_color) })
+    .text()
 }
 
 fn main() {
