@@ -19,14 +19,20 @@ pub const cooling_per_row = 2 * degree
 const driest = freezing - 45 * degree
 
 // The top of this range is far beyond any weather. It keeps the arithmetic from overflowing.
-pub type Amount = Int where 0 <= it <= 10_000 * degree
-pub type Temperature = Int where -1000 * degree <= it <= 30_000 * degree
+pub type Amount = Int where 0 <= it <= 5000 * degree
+pub type Temperature = Int where -1000 * degree <= it <= 15_000 * degree
 pub type Layer = [Amount; cell_count]
 
 // Returns how much vapor air can hold. The curve is close to that of real air as it rises.
 pub fn capacity(temperature: Temperature) -> Size {
   span = max(temperature - driest, 0) / 100
   span * span * span / 686_000
+}
+
+// Cooling air never lets it hold more, so it's cooling that makes cloud.
+pub proof fn warmer_air_holds_no_less(cooler: Temperature, warmer: Temperature) {
+  require cooler <= warmer
+  claim capacity(cooler) <= capacity(warmer)
 }
 
 // `heat` is the temperature that the air would have at row 0 with no cloud in it, so it stays the
@@ -52,6 +58,7 @@ pub spec fn Parcel.has_right_cloud(self, cloud: Amount) -> Bool {
 pub fn Parcel.cloud(self) -> Amount {
   claim @has_right_cloud(result)
   claim if result > 0 { @water > capacity(@temperature(result)) }
+  claim result <= @water
 
   excess = -@thirst()
   if excess <= 0 { return 0 }

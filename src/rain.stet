@@ -39,7 +39,7 @@ pub fn Drop.cell(self) -> Cell { grid.cell_at(@column(), @row()) }
 
 fn Drop.has_landed(self, terrain: Terrain) -> Bool { @y <= terrain[@column()] * fine }
 
-spec fn Drop.is_aloft(self, terrain: Terrain) -> Bool { @y > terrain[@x / fine] * fine }
+pub spec fn Drop.is_aloft(self, terrain: Terrain) -> Bool { @y > terrain[@x / fine] * fine }
 
 spec fn Drop.is_over(self, plot: Int) -> Bool {
   plot * plot_width * fine <= @x < (plot + 1) * plot_width * fine
@@ -65,7 +65,7 @@ pub fn Rain.load(self) -> Layer {
 pub fn Rain.form(edit self, edit sky: Air, clouds: Layer, edit rng: Rng) {
   claim sky.water.sum() + @water() == (old sky.water).sum() + (old self).water()
   claim every cell in 0..cell_count { 0 <= (old sky.water)[cell] - sky.water[cell] <= clouds[cell] }
-  claim @gauges == old @gauges
+  claim (old @drops).is_prefix_of(@drops) and @gauges == old @gauges
 
   load = @load()
   for cell, cloud in clouds {

@@ -34,6 +34,9 @@ pub fn Sky.is_dusk(self) -> Bool { @time == sun.dusk }
 pub fn Sky.step(edit self, land: Ground) {
   require not @is_dusk()
 
+  // No drop is left in the earth, where it would never be counted.
+  claim every drop in @rain.drops { drop.is_aloft(land.terrain()) }
+
   @time += 1
   terrain = land.terrain()
   @wind.step(@lightness(), terrain)
