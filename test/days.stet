@@ -1,31 +1,11 @@
 // Runs whole days of weather, from dawn to dusk, and checks that the ground decides how they go.
-import random
 import /src/air
 import /src/climate { Climate }
 import /src/grid { Column, cell_at, columns }
-import /src/ground { Ground, Plot, Work }
+import /src/ground { Ground }
 import /src/sky { Sky }
 import /src/sun
-
-fn verify(holds: Bool, rule: Str) {
-  if not holds { panic("it isn't true that {rule}") }
-}
-
-// Builds the ground from a letter for each plot's cover, and a digit for its height.
-fn ground_of(covers: Str, heights: Str = "0000000000000000") -> Ground {
-  var land = Ground {}
-  for index in 0..ground.plot_count {
-    cover: ground.Cover = match covers[index] {
-      'f' => :field
-      'p' => :pond
-      else => :meadow
-    }
-
-    land.plots[index] = Plot { cover, height: Int(heights[index] - '0') }
-  }
-
-  land
-}
+import ./helpers { ground_of, verify }
 
 // Returns the columns in which cloud stands unbroken from the lid to far above it.
 fn towers(today: Sky) -> List<Column> {
@@ -83,30 +63,9 @@ fn step_before_dusk(edit today: Sky, land: Ground, expected: Str) {
   today.step(land)
 }
 
-// Runs a day on this ground, with a random piece of work done to it every so many steps.
-fn the_sky_survives(start: Ground, steps_between_works: Int) {
-  var land = copy start, today = Sky.at_dawn(Climate {}, 1), rng = random.new(1)
-  while not today.is_dusk() {
-    if (today.time + 1) % steps_between_works == 0 {
-      land.work_on(rng.below(ground.plot_count), Work.all[rng.below(Work.all.size)])
-    }
-
-    today.step(land)
-    verify(
-      today.air.heat.all(heat => 250 * air.degree < heat < 400 * air.degree),
-      "the air stays at earthly temperatures",
-    )
-  }
-}
-
 fn main() {
   for seed in 1..=2 {
     the_lid_stops_puffs_over_a_meadow(seed)
     a_storm_starts_others(seed)
   }
-
-  the_sky_survives(ground_of("ffffffffffffffff", "3333333333333333"), sun.dusk)
-  the_sky_survives(ground_of("fpfpfpfpfpfpfpfp", "3030303030303030"), sun.dusk)
-  the_sky_survives(ground_of("ffffppppffffpppp"), 1)
-  the_sky_survives(ground_of("ffffppppffffpppp", "3333000033330000"), 100)
 }

@@ -2,10 +2,7 @@
 import extra/term_ui as ui
 import /src/app { App }
 import /src/view
-
-fn verify(holds: Bool, rule: Str) {
-  if not holds { panic("it isn't true that {rule}") }
-}
+import ./helpers { verify }
 
 fn screen_after(edit game: App, edit session: ui.Session, keys: Str) -> Text {
   session.send_keys(keys)
