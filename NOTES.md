@@ -11,3 +11,16 @@
 4. Rain isn't made from nothing. The wind only moves water, and every drop is water that a cloud gave up.
 5. My ground decides the weather. The lid stops the puffs over untouched ground, and well-prepared ground builds a storm whose outflow starts others.
 6. Nothing that I do to the ground, at any time of day, breaks the sky.
+
+## Other rules
+- The east and west edges join, for the air, the rain and the cursor.
+- Each day waits at dawn (06:00) until Space, and stops at dusk (20:00). Drops still in the air then aren't counted, and nor are drops that dry up on the way down.
+- Working the ground is free and unlimited. Gardens can't be changed. A hill has three heights, digging a pond levels it, and raising a pond makes it a meadow.
+- A hill that's raised into falling rain catches the drops that it meets, and they count.
+- Trying a day again keeps the ground and empties the gauges. The same work at the same times gives the same weather, at either speed.
+- The next day can be started at any time. It keeps the ground, except that new gardens replace their plots and old ones become meadow.
+- The outer gardens are 3 plots apart on day 1, and one more each day up to 8. After day 1, the lid may be up to half a degree warmer.
+- "Heat saved" is the average gain below the lid since dawn, counting the heat that its vapor would give back.
+- Gauges that don't fit side by side take extra lines.
+- The weather waits while the help is open, or the window is smaller than 48 by 12.
+- Lightning is only for show. Nothing is saved between runs.
