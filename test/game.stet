@@ -1,37 +1,24 @@
 // Plays a whole first day through the real view, and reads the result off the screen.
-import extra/term_ui as ui
-import /src/app { App }
-import /src/view
 import ./helpers { verify }
-
-fn screen_after(edit game: App, edit session: ui.Session, keys: Str) -> Text {
-  session.send_keys(keys)
-  session
-    .render((edit provider) => with ui.View = edit provider { view.show(edit game, :true_color) })
-    .text()
-}
+import ./player { Player }
 
 fn main() {
-  var game = App.new(1), session = ui.Session.new((80, 24))
-
-  // From plot 8, all the way around: fields beside the gardens, and ponds everywhere else.
-  var keys = "", screen = ""
-  for cover in "fppppppppppfffff".chars { keys.add("{cover}\x1b[C") }
-  screen = screen_after(edit game, edit session, "{keys}s ")
-  while not game.sky.is_dusk() {
-    session.advance(50ms)
-    screen = screen_after(edit game, edit session, "")
-    gauges = game.sky.rain.gauges.map(drops => "{drops}").join(" ")
+  // Fields beside the gardens, and ponds everywhere else.
+  var player = Player(1, "ppffffffpppppppp")
+  player.press("s ")
+  while not player.game.sky.is_dusk() {
+    player.wait()
     verify(
-      screen.lines().any(line => line.words().list().join(" ") == gauges),
+      player.gauges() == player.game.sky.rain.gauges.map(drops => Int(drops)),
       "the screen shows every gauge's count",
     )
   }
 
+  (diary, screen) = (player.game.diary, player.screen)
   verify(
-    game.diary.first_cloud is some(puff)
-      and game.diary.breakthrough is some(tower)
-      and game.diary.outflow is some(outflow)
+    diary.first_cloud is some(puff)
+      and diary.breakthrough is some(tower)
+      and diary.outflow is some(outflow)
       and puff < tower < outflow,
     "the diary has a puff, a tower and its outflow",
   )

@@ -1,0 +1,46 @@
+// Plays the game through the real view, in a window of 80 by 24, and reads the screen.
+import extra/term_ui as ui
+import /src/app { App }
+import /src/ground
+import /src/view
+import ./helpers { verify }
+
+pub type Player { pub readonly game: App, session: ui.Session, pub readonly screen: Text = "" }
+
+// Starts a game, and presses one of these keys on each plot, from plot 1. Gardens ignore theirs.
+pub fn Player.new(seed: Int, covers: Str) -> Player {
+  var player = Player { game: App.new(seed), session: ui.Session.new((80, 24)) }
+  var keys = "\x1b[D".repeat(player.game.cursor)
+  for cover in covers.chars { keys.add("{cover}\x1b[C") }
+  player.press(keys)
+  player
+}
+
+pub fn Player.press(edit self, keys: Str) {
+  @session.send_keys(keys)
+  @screen = @session
+    .render((edit provider) => with ui.View = edit provider { view.show(edit @game, :true_color) })
+    .text()
+}
+
+// Waits for the next screen of a running day.
+pub fn Player.wait(edit self) {
+  verify(@game.is_running(), "the day is running")
+  @session.advance(50ms)
+  @press("")
+}
+
+pub fn Player.clock(self) -> Text { @screen.words().get(2) else panic("there's no clock") }
+
+pub fn Player.gauges(self) -> List<Int> {
+  counts = @row_from_bottom(2).words().filter_map(word => word.to_int())
+  verify(counts.size == ground.plot_count, "the gauges are on one row")
+  counts
+}
+
+// Returns the line below the gauges.
+pub fn Player.line(self) -> Text { @row_from_bottom(1) }
+
+fn Player.row_from_bottom(self, index: Size) -> Text {
+  @screen.lines().reversed()[index].trim_end()
+}
