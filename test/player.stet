@@ -5,6 +5,10 @@ import /src/ground
 import /src/view
 import ./helpers { verify }
 
+// How the line below the gauges starts while the lid holds.
+pub const shade = "The warm lid is holding, and puffs only shade the ground. Heat saved: "
+pub const shower = "The warm lid is holding, but a shower has reached the ground. Heat saved: "
+
 pub type Player { pub readonly game: App, session: ui.Session, pub readonly screen: Text = "" }
 
 // Starts a game, and presses one of these keys on each plot, from plot 1. Gardens ignore theirs.
@@ -30,13 +34,31 @@ pub fn Player.wait(edit self) {
   @press("")
 }
 
-pub fn Player.clock(self) -> Text { @screen.words().get(2) else panic("there's no clock") }
+pub fn Player.wait_until(edit self, clock: Str) {
+  while @clock() != clock { @wait() }
+}
+
+// Waits for as long as the line has these first words, and the whole of the heat saved.
+pub fn Player.wait_while_it_says(edit self, words: Str) {
+  while @line().starts_with(words) and @line().ends_with("°") { @wait() }
+}
+
+pub fn Player.verify_line(self, clock: Str, line: Str) {
+  verify(
+    @clock() == clock and @line() == line,
+    "{clock} says `{line}`, since {@clock()} says `{@line()}`",
+  )
+}
+
+fn Player.clock(self) -> Text { @screen.words().get(2) else panic("there's no clock") }
 
 pub fn Player.gauges(self) -> List<Int> {
   counts = @row_from_bottom(2).words().filter_map(word => word.to_int())
   verify(counts.size == ground.plot_count, "the gauges are on one row")
   counts
 }
+
+pub fn Player.is_dry(self) -> Bool { @gauges().all(drops => drops == 0) }
 
 // Returns the line below the gauges.
 pub fn Player.line(self) -> Text { @row_from_bottom(1) }
