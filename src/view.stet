@@ -49,7 +49,19 @@ fn show_game(app: App, columns: Size, support: ColorSupport) {
   ui.text(keys, style: Style { dim: true })
 }
 
+// Returns the line below the gauges.
 fn commentary(app: App) -> Text {
+  spec has_rained = any drops in app.sky.rain.gauges { drops > 0 }
+  spec is_lid_holding = app.diary.breakthrough is none and app.diary.outflow is none
+
+  // It never contradicts the gauges about whether rain has landed.
+  claim if result.starts_with("The warm lid is holding, and puffs only shade") { not has_rained }
+  claim if result.starts_with("The warm lid is holding, but a shower") { has_rained }
+
+  // It tells of a shower from the first drop in any gauge, until a breakthrough or dusk.
+  claim result.starts_with("The warm lid is holding, but a shower has reached the ground.")
+    == (has_rained and is_lid_holding and 0 < app.sky.time < sun.dusk)
+
   if app.sky.is_dusk() {
     return app.diary.verdict(app.gardens_watered(), app.sky.rain.gauges.sum())
   }

@@ -25,6 +25,13 @@ pub fn Player.press(edit self, keys: Str) {
   @screen = @session
     .render((edit provider) => with ui.View = edit provider { view.show(edit @game, :true_color) })
     .text()
+
+  // These hold for every screen of every day that a script plays.
+  if @is_dry() {
+    verify(not @line().contains("shower"), "the line has no shower while every gauge shows 0")
+  } else {
+    verify(not @line().contains("only shade"), "puffs do more than shade once a gauge shows rain")
+  }
 }
 
 // Waits for the next screen of a running day.
