@@ -11,6 +11,8 @@
 4. Rain isn't made from nothing. The wind only moves water, and every drop is water that a cloud gave up.
 5. My ground decides the weather. The lid stops the puffs over untouched ground, and well-prepared ground builds a storm whose outflow starts others.
 6. Nothing that I do to the ground, at any time of day, breaks the sky.
+7. The line below the gauges never says that puffs only shade the ground while a gauge shows rain, and never speaks of a shower on the ground while every gauge shows 0.
+8. The same seed and the same work give the same gauges.
 
 ## Other rules
 - The east and west edges join, for the air, the rain and the cursor.
@@ -20,6 +22,7 @@
 - Trying a day again keeps the ground and empties the gauges. The same work at the same times gives the same weather, at either speed.
 - The next day can be started at any time. It keeps the ground, except that new gardens replace their plots and old ones become meadow.
 - The outer gardens are 3 plots apart on day 1, and one more each day up to 8. After day 1, the lid may be up to half a degree warmer.
+- From the day's first drop in any gauge, garden or not, the line below the gauges says that the lid is holding but a shower has reached the ground. That stays until a cloud breaks through or dusk comes, and a new dawn forgets it. The line fits in 80 columns.
 - "Heat saved" is the average gain below the lid since dawn, counting the heat that its vapor would give back.
 - Gauges that don't fit side by side take extra lines.
 - The weather waits while the help is open, or the window is smaller than 48 by 12.

@@ -25,6 +25,7 @@ For a first storm, start with `--seed 1`. Put a field on each side of every gard
 - **Gauges.** When drops land, each gauge goes up by exactly the number that landed in its plot, and just those drops leave the sky. Forming, falling and evaporating change no gauge, and no step leaves a drop in the earth. That the screen shows each count in full is only tested.
 - **Rising and sinking.** The push between neighboring air is toward lifting the lighter side, and is zero if they match. Warming a whole row alike changes no push. How light the air is, and the wind that the pushes make, are only tested.
 - **Water.** The wind neither makes nor loses water or heat. Nor do forming, falling and evaporating drops make or lose water, and forming them takes no more from a cell than its cloud. The ground and the wider sky do add and remove water, by design.
+- **The line below the gauges.** It never says that puffs only shade the ground while a gauge holds a drop. It tells of a shower exactly when a gauge holds one, the day is under way, and no breakthrough or outflow has been noticed. Noticing those, drawing the line, and its other words and numbers are only tested.
 
 ## What's only tested
-Whole days are run, on a few seeds, to check that the lid stops the puffs over a meadow, that prepared ground grows a tower after noon with cold outflow and then another tower, that the first day above is won, and that wild ground doesn't break the sky. It isn't known that every later day can be won. Arithmetic that could overflow is checked as the game runs.
+Whole days are run, on a few seeds, to check that the lid stops the puffs over a meadow, that prepared ground grows a tower after noon with cold outflow and then another tower, that the first day above is won, and that wild ground doesn't break the sky. On the days that are played through the screen, the line below the gauges is compared with them on every screen, and the first day's gauges at dusk are checked to the drop. It isn't known that every later day can be won. Arithmetic that could overflow is checked as the game runs.

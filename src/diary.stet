@@ -39,6 +39,10 @@ pub fn Diary.news(self, weather: Sky) -> Text {
 
   if @breakthrough is some(time) { return "A cloud broke through the lid at {sun.clock(time)}!" }
   saved = "Heat saved: {(F64(weather.saved_heat()) / F64(air.degree)).to_fixed(1)}°"
+  if weather.rain.gauges.any(drops => drops > 0) {
+    return "The warm lid is holding, but a shower has reached the ground. {saved}"
+  }
+
   if @first_cloud is none {
     return "Sunshine is lifting bubbles of warm, damp air. {saved}"
   }
