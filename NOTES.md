@@ -1,8 +1,7 @@
 # Notes
 
 ## Open questions
-- SPEC.md doesn't say what a gauge's column is. Here the ground is 16 plots, each has a gauge, and a gauge's column is its plot's whole width.
-- SPEC.md sets no goal beyond giving gardens a drink. Here each day has three gardens, and its score is how many got enough rain.
+None.
 
 ## Rules that must always hold
 1. Air rises or sinks only by comparison with the air around it. Lighter air goes up, heavier air goes down, and air that matches its neighbors stays put, however hot they all are.
@@ -15,6 +14,7 @@
 8. The same seed and the same work give the same gauges.
 
 ## Other rules
+- The ground is 16 plots, each has a gauge, and a gauge's column is its plot's whole width.
 - The east and west edges join, for the air, the rain and the cursor.
 - Each day waits at dawn (06:00) until Space, and stops at dusk (20:00). Drops still in the air then aren't counted, and nor are drops that dry up on the way down.
 - Working the ground is free and unlimited. Gardens can't be changed. A hill has three heights, digging a pond levels it, and raising a pond makes it a meadow.
