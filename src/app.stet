@@ -6,18 +6,22 @@ import ./sky { Sky }
 
 const fast_steps_per_beat = 5
 
-pub data App {
-  seed: Int,
-  day: Day,
-  sky: Sky,
-  ground: Ground,
-  diary: Diary = Diary {},
-  cursor: PlotIndex = 7,
+pub type App {
+  pub readonly seed: Int,
+  pub readonly day: Day,
+  pub readonly sky: Sky,
+  pub readonly ground: Ground,
+  pub readonly diary: Diary = Diary {},
+  pub cursor: PlotIndex = 7,
   // Each day waits at dawn, so that the player can arrange the ground.
-  is_paused: Bool = true,
-  is_fast: Bool = false,
-  is_showing_help: Bool = false,
+  pub is_paused: Bool = true,
+  pub is_fast: Bool = false,
+  pub is_showing_help: Bool = false,
 }
+  // Only a new dawn makes the gauges forget a drop.
+  claim every method except [retry_day, next_day] {
+    (old @sky.rain.landed).is_prefix_of(@sky.rain.landed)
+  }
 
 pub fn App.new(seed: Int) -> App {
   first = Day.of(seed, 1)
@@ -38,6 +42,8 @@ pub fn App.is_running(self) -> Bool {
 
 // Lets one beat of real time go by.
 pub fn App.tick(edit self) {
+  claim if not (old self).is_running() { identical(self, old self) }
+
   steps = if @is_fast { fast_steps_per_beat } else { 1 }
   for _ in 0..steps {
     if @is_running() {

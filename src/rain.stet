@@ -48,7 +48,11 @@ spec fn Drop.is_over(self, plot: Int) -> Bool {
 pub type Rain {
   pub readonly drops: List<Drop> = [],
   pub readonly gauges: [Size; plot_count] = [0; plot_count],
+  // Each drop that has landed, as it was when it met the ground. Only proofs keep this.
+  pub readonly landed: ProofOnly<List<Drop>> = proof_only([]),
 }
+  // Each gauge holds exactly the number of drops that have landed in its plot.
+  claim every plot in 0..plot_count { @gauges[plot] == @landed.count(drop => drop.is_over(plot)) }
 
 pub fn Rain.dry() -> Rain { Rain {} }
 
@@ -65,7 +69,8 @@ pub fn Rain.load(self) -> Layer {
 pub fn Rain.form(edit self, edit sky: Air, clouds: Layer, edit rng: Rng) {
   claim sky.water.sum() + @water() == (old sky.water).sum() + (old self).water()
   claim every cell in 0..cell_count { 0 <= (old sky.water)[cell] - sky.water[cell] <= clouds[cell] }
-  claim (old @drops).is_prefix_of(@drops) and @gauges == old @gauges
+  claim (old @drops).is_prefix_of(@drops)
+  claim @gauges == old @gauges and @landed == old @landed
 
   load = @load()
   for cell, cloud in clouds {
@@ -88,7 +93,7 @@ fn rain_rate(cloud: Amount, is_raining: Bool) -> Int {
 // Moves each drop by one step. A strong updraft can hold one up, or lift it.
 pub fn Rain.fall(edit self, breeze: Wind) {
   claim @drops.size == (old @drops).size and @water() == (old self).water()
-  claim @gauges == old @gauges
+  claim @gauges == old @gauges and @landed == old @landed
 
   for edit drop in @drops {
     (eastward, upward) = breeze.velocity(drop.column(), drop.row())
@@ -112,9 +117,13 @@ pub fn Rain.land(edit self, terrain: Terrain) {
   }
 
   claim @drops == (old @drops).filter(drop => drop.is_aloft(terrain))
+  claim @landed == old @landed + (old @drops).filter(drop => not drop.is_aloft(terrain))
 
   for drop in @drops {
-    if drop.has_landed(terrain) { @gauges[ground.plot_of(drop.column())] += 1 }
+    if drop.has_landed(terrain) {
+      @gauges[ground.plot_of(drop.column())] += 1
+      @landed = proof_only(@landed + [drop])
+    }
   }
 
   @drops.retain(drop => not drop.has_landed(terrain))
@@ -123,7 +132,7 @@ pub fn Rain.land(edit self, terrain: Terrain) {
 // Drops shrink in dry air, and chill it. That's what makes a storm's cold outflow.
 pub fn Rain.evaporate(edit self, edit sky: Air) {
   claim sky.water.sum() + @water() == (old sky.water).sum() + (old self).water()
-  claim @gauges == old @gauges
+  claim @gauges == old @gauges and @landed == old @landed
 
   for edit drop in @drops {
     cell = drop.cell()

@@ -25,6 +25,9 @@ pub type Sky {
 
 // The same seed and the same ground always give the same day.
 pub fn Sky.at_dawn(today: Climate, seed: Int) -> Sky {
+  claim result.time == 0 and result.rain.drops.is_empty()
+  claim every drops in result.rain.gauges { drops == 0 }
+
   dawn = today.dawn_air()
   Sky { climate: today, air: dawn, clouds: dawn.clouds(), rng: random.new(seed) }
 }
@@ -36,6 +39,11 @@ pub fn Sky.step(edit self, land: Ground) {
 
   // No drop is left in the earth, where it would never be counted.
   claim every drop in @rain.drops { drop.is_aloft(land.terrain()) }
+
+  // No drop that has landed is ever forgotten, and none is counted before it meets the ground.
+  claim (old @rain.landed).is_prefix_of(@rain.landed)
+  claim every drop in @rain.landed[(old @rain.landed).size..] { not drop.is_aloft(land.terrain()) }
+  claim every plot in 0..ground.plot_count { @rain.gauges[plot] >= (old @rain.gauges)[plot] }
 
   @time += 1
   terrain = land.terrain()
