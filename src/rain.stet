@@ -58,6 +58,9 @@ pub fn Rain.dry() -> Rain { Rain {} }
 
 spec fn Rain.water(self) -> Int { @drops.sum(drop => drop.water) }
 
+// Returns the water in the drops that are falling and in those that have landed.
+pub spec fn Rain.all_water(self) -> Int { @water() + @landed.sum(drop => drop.water) }
+
 // Returns the rain in each cell.
 pub fn Rain.load(self) -> Layer {
   var load: Layer = [0; cell_count]
@@ -67,10 +70,17 @@ pub fn Rain.load(self) -> Layer {
 
 // Turns some thick cloud into drops. The heat that their water gave off stays in the air.
 pub fn Rain.form(edit self, edit sky: Air, clouds: Layer, edit rng: Rng) {
+  proved require sky.has_right_clouds(clouds)
+
   claim sky.water.sum() + @water() == (old sky.water).sum() + (old self).water()
   claim every cell in 0..cell_count { 0 <= (old sky.water)[cell] - sky.water[cell] <= clouds[cell] }
   claim (old @drops).is_prefix_of(@drops)
   claim @gauges == old @gauges and @landed == old @landed
+
+  // Each new drop is a full one, and starts in a cell whose cloud gave up that much water.
+  claim every drop in @drops[(old @drops).size..] {
+    drop.water == (old sky.water)[drop.cell()] - sky.water[drop.cell()] == drop_water
+  }
 
   load = @load()
   for cell, cloud in clouds {
@@ -118,6 +128,7 @@ pub fn Rain.land(edit self, terrain: Terrain) {
 
   claim @drops == (old @drops).filter(drop => drop.is_aloft(terrain))
   claim @landed == old @landed + (old @drops).filter(drop => not drop.is_aloft(terrain))
+  claim @all_water() == (old self).all_water()
 
   for drop in @drops {
     if drop.has_landed(terrain) {

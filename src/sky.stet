@@ -10,6 +10,8 @@ import ./soil { Soil }
 import ./sun { Time }
 import ./wind { Lightness, Wind }
 
+spec data Total { water: Int }
+
 pub type Sky {
   pub readonly climate: Climate,
   pub readonly time: Time = 0,
@@ -19,9 +21,13 @@ pub type Sky {
   pub readonly rain: Rain = Rain.dry(),
   soil: Soil = Soil.cold(),
   rng: Rng,
+  // Dawn's water, and what the ground and the wide sky have given or taken. Only proofs keep this.
+  supply: ProofOnly<Total>,
 }
   // Cloud is only ever where the air holds more water than its temperature allows.
   claim @air.has_right_clouds(@clouds)
+  // No other water is made or lost. It's all in the air, in a falling drop or in a gauge.
+  claim @air.water.sum() + @rain.all_water() == @supply.water
 
 // The same seed and the same ground always give the same day.
 pub fn Sky.at_dawn(today: Climate, seed: Int) -> Sky {
@@ -29,7 +35,13 @@ pub fn Sky.at_dawn(today: Climate, seed: Int) -> Sky {
   claim every drops in result.rain.gauges { drops == 0 }
 
   dawn = today.dawn_air()
-  Sky { climate: today, air: dawn, clouds: dawn.clouds(), rng: random.new(seed) }
+  Sky {
+    climate: today,
+    air: dawn,
+    clouds: dawn.clouds(),
+    rng: random.new(seed),
+    supply: proof_only(Total { water: dawn.water.sum() }),
+  }
 }
 
 pub fn Sky.is_dusk(self) -> Bool { @time == sun.dusk }
@@ -50,13 +62,18 @@ pub fn Sky.step(edit self, land: Ground) {
   @wind.step(@lightness(), terrain)
   @soil.soak(land, sun.light(@clouds, @time), @time)
   @rain.form(edit @air, @clouds, edit @rng)
+  spec before_soil = @air.water.sum()
   @soil.release(edit @air, land, edit @rng)
+  spec from_soil = @air.water.sum() - before_soil
   flow.carry(edit @air, @wind)
   @rain.fall(@wind)
   @rain.land(terrain)
   @rain.evaporate(edit @air)
+  spec before_mixing = @air.water.sum()
   @climate.mix_into(edit @air, @clouds)
+  spec from_mixing = @air.water.sum() - before_mixing
   @clouds = @air.clouds()
+  @supply = proof_only(Total { water: @supply.water + from_soil + from_mixing })
 }
 
 pub fn Sky.lightness(self) -> Lightness {
