@@ -79,8 +79,19 @@ pub fn Parcel.lightness(self, cloud: Amount) -> Int {
   @heat + cloud + (@water - cloud) / 14 - weight_of(cloud)
 }
 
+// Warming air never makes it heavier, though some of its cloud may evaporate.
+pub proof fn warmer_air_is_no_heavier(cooler: Parcel, warmer: Parcel) {
+  require cooler.heat <= warmer.heat, cooler.water == warmer.water, cooler.row == warmer.row
+  claim cooler.lightness(cooler.cloud()) <= warmer.lightness(warmer.cloud())
+}
+
 // Returns the lightness that air loses by carrying this much liquid water.
-pub fn weight_of(liquid: Amount) -> Amount { liquid / 8 }
+pub fn weight_of(liquid: Amount) -> Amount {
+  // As in real air, a gram weighs as much as a quarter to a third of a degree of cold.
+  claim liquid * degree / (4 * gram) <= result <= liquid * degree / (3 * gram)
+
+  liquid / 8
+}
 
 pub fn mean(layer: Layer, row: Row) -> Int {
   layer[row * grid.columns..(row + 1) * grid.columns].sum() / grid.columns

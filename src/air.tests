@@ -29,3 +29,16 @@ test "damp air is lighter than dry air, and much lighter once it's cloudy" {
   cloudy = summer_parcel(14, 10)
   expect cloudy.lightness(cloudy.cloud()) > dry + 6 * degree
 }
+
+test "as in real air, 5 or 6 grams of vapor are as light as a degree of warmth" {
+  warmed = summer_parcel(0, 0).lightness(0) + degree
+  expect summer_parcel(5, 0).lightness(0) < warmed < summer_parcel(6, 0).lightness(0)
+}
+
+test "cloud is a load, so cloudy air is heavier than clear air that's as warm and as damp" {
+  cloudy = summer_parcel(16, 12)
+  cloud = cloudy.cloud()
+  clear = Parcel { ..cloudy, heat: cloudy.heat + cloud, water: cloudy.water - cloud }
+  expect cloud > 3 * gram and clear.cloud() == 0
+  expect cloudy.lightness(cloud) == clear.lightness(0) - weight_of(cloud)
+}

@@ -61,8 +61,14 @@ spec fn Rain.water(self) -> Int { @drops.sum(drop => drop.water) }
 // Returns the water in the drops that are falling and in those that have landed.
 pub spec fn Rain.all_water(self) -> Int { @water() + @landed.sum(drop => drop.water) }
 
+pub spec fn Rain.water_in(self, cell: Int) -> Int {
+  @drops.sum(drop => if drop.cell() == cell { drop.water } else { 0 })
+}
+
 // Returns the rain in each cell.
 pub fn Rain.load(self) -> Layer {
+  claim every cell in 0..cell_count { result[cell] == @water_in(cell) }
+
   var load: Layer = [0; cell_count]
   for drop in @drops { load[drop.cell()] += drop.water }
   load

@@ -7,6 +7,8 @@ fn drop_at(column: Column, row: Row) -> Drop {
   Drop { x: column * fine, y: row * fine, water: drop_water }
 }
 
+pub fn falling(drops: [Drop]) -> Rain { Rain { drops: copy drops } }
+
 // Returns the drops that one cell's cloud makes in 1,000 steps, if it's kept topped up.
 fn drops_from(cloud: Amount) -> List<Drop> {
   var shower = Rain.dry(), rng = random.new(1), clouds: Layer = [0; cell_count]

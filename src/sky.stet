@@ -49,6 +49,10 @@ pub fn Sky.is_dusk(self) -> Bool { @time == sun.dusk }
 pub fn Sky.step(edit self, land: Ground) {
   require not @is_dusk()
 
+  // The wind is stirred once, by how light the air really is.
+  claim Wind.step.calls.size == 1
+  claim before Wind.step(_, lightness, _) { lightness == (old self).lightness() }
+
   // No drop is left in the earth, where it would never be counted.
   claim every drop in @rain.drops { drop.is_aloft(land.terrain()) }
 
@@ -77,6 +81,11 @@ pub fn Sky.step(edit self, land: Ground) {
 }
 
 pub fn Sky.lightness(self) -> Lightness {
+  // Each cell is weighed down by all of the rain that's in it, and by no other.
+  claim every cell in 0..cell_count {
+    result[cell] == @air.parcel(cell).lightness(@clouds[cell]) - air.weight_of(@rain.load()[cell])
+  }
+
   load = @rain.load()
   var lightness: Lightness = [0; cell_count]
   for cell in 0..cell_count {

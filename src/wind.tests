@@ -34,6 +34,16 @@ test "air that matches its neighbors stays put, however hot it is, even beside a
   expect wind_after(with_patch(degrees, degrees), land.terrain()).stream.all(value => value == 0.0)
 }
 
+test "the wind is exactly the same if whole rows are warmer or colder" (
+  degrees: [i8; rows],
+  land: Ground,
+) {
+  usual = with_patch(298, 300)
+  var warmed = copy usual
+  for cell in 0..grid.cell_count { warmed[cell] += Int(degrees[cell / columns]) * air.degree }
+  expect wind_after(warmed, land.terrain()).stream == wind_after(usual, land.terrain()).stream
+}
+
 test "a rising bubble draws air in below, spreads it above, and lowers it on both sides" {
   wind = wind_after(with_patch(298, 300), flat)
   expect wind.velocity(45, 7).0 > 0.0 and wind.velocity(50, 7).0 < 0.0
