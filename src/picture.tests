@@ -1,5 +1,7 @@
+import ./air { Air, Parcel }
 import ./climate { Climate }
 import ./ground { Plot }
+import ./sun
 
 fn drawn(size: (Int, Int), land: Ground, support: ColorSupport = :true_color) -> Frame {
   var frame = Frame.new(size)
@@ -7,11 +9,19 @@ fn drawn(size: (Int, Int), land: Ground, support: ColorSupport = :true_color) ->
   frame
 }
 
-// Returns the color of a character's lower half.
-fn color_at(frame: Frame, column: Int, row: Int) -> (u8, u8, u8) {
-  styles = frame.runs()[row].flat_map(run => List.filled(run.text.char_count(), run.style))
-  :rgb(red, green, blue) = styles[column].background else panic("it has no color")
+// Returns the color of each character's lower half, row by row.
+fn backgrounds(frame: Frame) -> List<tui.Color> {
+  frame.runs()
+    .flat_map(row => row.flat_map(run => List.filled(run.text.char_count(), run.style.background)))
+}
+
+fn channels(color: tui.Color) -> (u8, u8, u8) {
+  :rgb(red, green, blue) = color else panic("it has no color")
   (red, green, blue)
+}
+
+fn color_at(frame: Frame, column: Int, row: Int) -> (u8, u8, u8) {
+  channels(backgrounds(frame)[row * frame.columns + column])
 }
 
 test "a pond is blue, a meadow is green, and a hill stands up into the sky" {
@@ -60,4 +70,85 @@ test "a bolt has one stroke in each row, down to the ground, even at the edge of
   bolt = Bolt { column: each(0, 48, 95), seed: each(1, 2, 3) }
   mark_bolt(edit marks, Frame.new((80, 20)), dawn_scene(), bolt)
   expect marks.keys().map(((_, row)) => row) == [9, 10, 11, 12, 13, 14, 15, 16, 17, 18]
+}
+
+const noon = sun.dusk / 2
+
+// A block of cloud that's 16 cells wide and 6 high. It may go round the east edge.
+data Block { left: grid.Column, bottom: grid.Row, grams: Int }
+
+// Returns how many cells a point is from the block's nearest side. It's negative outside the block.
+fn Block.depth(self, x: F64, y: F64) -> F64 {
+  from_middle = (x - F64(@left + 8)).abs()
+  across = min(from_middle, F64(grid.columns) - from_middle)
+  min(8.0 - across, 3.0 - (y - F64(@bottom + 3)).abs())
+}
+
+// Returns the dawn air with this cloud in it. It's no warmer, so only the cloud and its shade show.
+fn Block.in_air(self) -> Air {
+  var weather = Climate {}.dawn_air()
+  for row in @bottom..@bottom + 6 {
+    for column in @left..@left + 16 {
+      cell = grid.cell_at(grid.wrap(column), row)
+      weather.water[cell] = air.capacity(weather.parcel(cell).temperature(0)) + @grams * air.gram
+      weather.heat[cell] -= @grams * air.gram
+    }
+  }
+
+  weather
+}
+
+fn drawn_sky(weather: Sky, size: (Int, Int), support: ColorSupport) -> Frame {
+  var frame = Frame.new(size)
+  draw(edit frame, weather, Ground {}, support)
+  frame
+}
+
+fn hue(color: tui.Color) -> F64 { F64(channels(color).0) / F64(channels(color).2) }
+
+// Returns whether each character looks like cloud, row by row.
+fn cloud_seen(weather: Sky, size: (Int, Int), support: ColorSupport) -> List<Bool> {
+  frame = drawn_sky(weather, size, support)
+  match support {
+    :true_color => {
+      // Shade only dims the blue sky, but cloud turns it white or gray.
+      clear = backgrounds(drawn_sky(sky.staged(Climate {}.dawn_air(), time: noon), size, support))
+      colors = backgrounds(frame)
+      List.filled_by(colors.size, at => hue(colors[at]) > hue(clear[at]) + 0.1)
+    }
+    :ansi256 => backgrounds(frame).map(color => color is :numbered(153 | 231 | 244 | 251))
+    :ansi16 | :no_color | :plain => frame.text()
+      .lines()
+      .flat_map(line => line.pad_end(size.0).char_list().map(glyph => glyph is '░'..='▓' | '█'))
+  }
+}
+
+test "on any terminal, cloud is drawn where the sky has it, and nowhere else" {
+  block = each(
+    Block { left: 10, bottom: 4, grams: 1 },
+    Block { left: 60, bottom: 18, grams: 6 },
+    Block { left: 90, bottom: 26, grams: 2 },
+  )
+  (width, height) = each((80, 20), (48, 14), (130, 30))
+  seen = cloud_seen(sky.staged(block.in_air(), time: noon), (width, height), each(ColorSupport.all))
+
+  // The picture has 40 rows of sky and 1.2 of earth.
+  row_height = 41.2 / F64(height)
+  for row in 0..height - 1 {
+    for column in 0..width {
+      x = (F64(column) + 0.5) * 96.0 / F64(width)
+      depth = [0.25, 0.75].map(down => block.depth(x, 40.0 - (F64(row) + down) * row_height))
+
+      // A cloud's edge is soft, for half a cell on each side.
+      if depth.all(cells => cells >= 0.5) { expect seen[row * width + column] }
+      if depth.all(cells => cells <= -0.5) { expect not seen[row * width + column] }
+    }
+  }
+}
+
+test "damp air and rain aren't drawn as cloud" {
+  drops = List.filled(4, Drop { x: 20 * rain.fine, y: 6 * rain.fine, water: air.gram })
+  full = Block { left: 10, bottom: 4, grams: 0 }.in_air()
+  support = each(ColorSupport.ansi256, :ansi16, :no_color, :plain)
+  expect not cloud_seen(sky.staged(full, drops, noon), (96, 40), support).has(true)
 }
