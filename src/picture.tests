@@ -152,3 +152,37 @@ test "damp air and rain aren't drawn as cloud" {
   support = each(ColorSupport.ansi256, :ansi16, :no_color, :plain)
   expect not cloud_seen(sky.staged(full, drops, noon), (96, 40), support).has(true)
 }
+
+// Returns the column and the row of each character that's one of these.
+fn places_of(glyphs: Str, frame: Frame) -> List<(Int, Int)> {
+  var places = List<(Int, Int)>()
+  for row, line in frame.text().lines() {
+    for column, glyph in line.char_list() {
+      if glyphs.char_list().has(glyph) { places.push((column, row)) }
+    }
+  }
+
+  places
+}
+
+fn drop_in(column: grid.Column, row: grid.Row) -> Drop {
+  Drop { x: column * rain.fine + rain.fine / 2, y: row * rain.fine + rain.fine / 2, water: 1 }
+}
+
+test "on any terminal, every drop in clear air is drawn where it is, and no others are" {
+  in_cloud = drop_in(68, 21)
+  curtain = List.filled_by(grid.columns, column => drop_in(grid.wrap(column), 10))
+  drops = [drop_in(0, 38), in_cloud, drop_in(68, 16), drop_in(95, 2)] + curtain
+  weather = sky.staged(Block { left: 60, bottom: 18, grams: 2 }.in_air(), drops, noon)
+  expect places_of("╎", drawn_sky(weather, (80, 20), each(ColorSupport.all)))
+    == [(0, 0), (57, 11)] + List.filled_by(80, column => (column, 14)) + [(79, 18)]
+}
+
+test "a bolt is drawn while it flashes, and only then" {
+  drops = List.filled(400, drop_in(30, 25))
+  is_flashing = each(true, false)
+  time = List.filled_by(sun.dusk, at => lightning.bolt(drops, at) is not none).find(is_flashing)
+    else panic("such a storm flashes now and then")
+  frame = drawn_sky(sky.staged(Climate {}.dawn_air(), drops, time), (80, 20), :true_color)
+  expect places_of("\u{2571}\u{2572}", frame).size == if is_flashing { 10 } else { 0 }
+}

@@ -20,11 +20,12 @@ Spot is vector
 pub type Scene { spots: List<Spot>, land: Ground, pub readonly time: sun.Time }
 
 pub fn Scene.of(weather: Sky, land: Ground) -> Scene {
-  // Each spot has its own cell's cloud, or if it's earth, that of the air just above the ground.
+  // Each spot has its own cell's cloud and rain. Earth has those of the air just above the ground.
   claim result.spots.size == grid.cell_count
   claim every cell, spot in result.spots {
-    buried_rows = max(land.elevation(cell % columns) - cell / columns, 0)
-    identical(spot.cloud, F32(weather.clouds[cell + buried_rows * columns]) / F32(air.gram))
+    shown = cell + max(land.elevation(cell % columns) - cell / columns, 0) * columns
+    identical(spot.cloud, F32(weather.clouds[shown]) / F32(air.gram))
+      and identical(spot.rain, F32(weather.rain.load()[shown]) / F32(air.gram))
   }
 
   light = sun.light(weather.clouds, weather.time)
