@@ -1,4 +1,5 @@
 // Plays the game through the real view, in a window of 80 by 24, and reads the screen.
+import colors { ColorSupport }
 import extra/term_ui as ui
 import /src/app { App }
 import /src/ground
@@ -9,11 +10,16 @@ import ./helpers { verify }
 pub const shade = "The warm lid is holding, and puffs only shade the ground. Heat saved: "
 pub const shower = "The warm lid is holding, but a shower has reached the ground. Heat saved: "
 
-pub type Player { pub readonly game: App, session: ui.Session, pub readonly screen: Text = "" }
+pub type Player {
+  pub readonly game: App,
+  session: ui.Session,
+  support: ColorSupport,
+  pub readonly screen: Text = "",
+}
 
 // Starts a game, and presses one of these keys on each plot, from plot 1. Gardens ignore theirs.
-pub fn Player.new(seed: Int, covers: Str) -> Player {
-  var player = Player { game: App.new(seed), session: ui.Session.new((80, 24)) }
+pub fn Player.new(seed: Int, covers: Str, support: ColorSupport = :true_color) -> Player {
+  var player = Player { game: App.new(seed), session: ui.Session.new((80, 24)), support }
   var keys = "\x1b[D".repeat(player.game.cursor)
   for cover in covers.chars { keys.add("{cover}\x1b[C") }
   player.press(keys)
@@ -23,7 +29,7 @@ pub fn Player.new(seed: Int, covers: Str) -> Player {
 pub fn Player.press(edit self, keys: Str) {
   @session.send_keys(keys)
   @screen = @session
-    .render((edit provider) => with ui.View = edit provider { view.show(edit @game, :true_color) })
+    .render((edit provider) => with ui.View = edit provider { view.show(edit @game, @support) })
     .text()
 
   // These hold for every screen of every day that a script plays.
