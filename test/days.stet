@@ -5,18 +5,7 @@ import /src/grid { Column, cell_at, columns }
 import /src/ground { Ground }
 import /src/sky { Sky }
 import /src/sun
-import ./helpers { ground_of, verify }
-
-// Returns the columns in which cloud stands unbroken from the lid to far above it.
-fn towers(today: Sky) -> List<Column> {
-  List.filled_by(columns, column => grid.wrap(column)).filter(column => {
-    List
-      .filled_by(11, up => today.clouds[cell_at(column, climate.lid_top + up)])
-      .all(cloud => cloud > 0)
-  })
-}
-
-fn distance(a: Column, b: Column) -> Int { min(grid.wrap(a - b), grid.wrap(b - a)) }
+import ./helpers { distance, ground_of, towers, verify }
 
 // Returns whether the air on the ground here is cold, and is spreading to both sides.
 fn has_outflow(today: Sky, column: Column) -> Bool {
@@ -39,8 +28,8 @@ fn the_lid_stops_puffs_over_a_meadow(seed: Int) {
 fn a_storm_starts_others(seed: Int) {
   land = ground_of("pppmffffpppmpmmp")
   var today = Sky.at_dawn(Climate {}, seed)
-  while towers(today).is_empty() { step_before_dusk(edit today, land, "a tower grows") }
-  first = towers(today)[0]
+  while towers(today.clouds).is_empty() { step_before_dusk(edit today, land, "a tower grows") }
+  first = towers(today.clouds)[0]
   verify(land.cover(first) == :field, "the first tower is over the fields")
   verify(today.time > 6 * sun.steps_per_hour, "the lid holds until noon")
 
@@ -50,8 +39,11 @@ fn a_storm_starts_others(seed: Int) {
     step_before_dusk(edit today, land, "cold air spreads from below the tower")
   }
 
-  verify(towers(today).all(column => distance(column, first) <= 12), "the outflow comes first")
-  while towers(today).all(column => distance(column, first) <= 12) {
+  verify(
+    towers(today.clouds).all(column => distance(column, first) <= 12),
+    "the outflow comes first",
+  )
+  while towers(today.clouds).all(column => distance(column, first) <= 12) {
     step_before_dusk(edit today, land, "another tower grows after the outflow")
   }
 

@@ -1,4 +1,7 @@
 // What the scripts share.
+import /src/air { Layer }
+import /src/climate
+import /src/grid { Column, cell_at, columns }
 import /src/ground { Ground, Plot }
 
 pub fn verify(holds: Bool, rule: Str) {
@@ -20,3 +23,12 @@ pub fn ground_of(covers: Str, heights: Str = "0000000000000000") -> Ground {
 
   land
 }
+
+// Returns the columns in which cloud stands unbroken from the lid to far above it.
+pub fn towers(clouds: Layer) -> List<Column> {
+  List.filled_by(columns, column => grid.wrap(column)).filter(column => {
+    List.filled_by(11, up => clouds[cell_at(column, climate.lid_top + up)]).all(cloud => cloud > 0)
+  })
+}
+
+pub fn distance(a: Column, b: Column) -> Int { min(grid.wrap(a - b), grid.wrap(b - a)) }
