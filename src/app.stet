@@ -55,12 +55,20 @@ pub fn App.tick(edit self) {
 
 // Goes back to this day's dawn, with the ground as it is now.
 pub fn App.retry_day(edit self) {
+  // Nothing of the last try is left to change how this one goes.
+  claim identical(@sky, Sky.at_dawn(@day.climate, @day.seed)) and @diary == Diary {}
+  claim @seed == old @seed and @day == old @day and @ground == old @ground
+
   @sky = Sky.at_dawn(@day.climate, @day.seed)
   @diary = Diary {}
   @is_paused = true
 }
 
 pub fn App.next_day(edit self) {
+  // How the earlier days went makes no difference to the new one's gardens or its dawn.
+  claim @seed == old @seed and @day == Day.of(@seed, old @day.number + 1)
+  claim identical(@sky, Sky.at_dawn(@day.climate, @day.seed)) and @diary == Diary {}
+
   @day = Day.of(@seed, @day.number + 1)
   @day.plant(edit @ground)
   @retry_day()

@@ -19,6 +19,24 @@ test "q quits, and the terminal is put back" {
   expect Stdout.out.contains("dark field")
 }
 
+// Returns all that's drawn while the player looks at the first few days' gardens.
+fn first_days(seed: Str) -> List<u8> {
+  Env.arguments = ["--seed", "{seed}"]
+  Stdout.out = []
+  for seconds in 1..=4 {
+    Stdin.after(1s * seconds, if seconds < 4 { "n" } else { "q" })
+  }
+
+  expect main() == 0
+  copy Stdout.out
+}
+
+test "the same --seed gives the same days, and another gives others" {
+  run_as_written()
+  days = first_days("7")
+  expect first_days("7") == days and first_days("8") != days
+}
+
 test "Ctrl-C isn't a success" {
   run_as_written()
   Stdin.after(1s, "\x03")
