@@ -58,3 +58,40 @@ test "rain drags its air down, and 3 grams of it are about as heavy as a degree 
     < rise_with(raindrops: 3)
     < rise_with(heat: -air.degree * 3 / 4)
 }
+
+// Returns the dawn air, with this much cloud in each cell that's picked. It's no warmer.
+pub fn air_with_cloud(cloud: air.Amount, is_picked: fn(grid.Column, grid.Row) -> Bool) -> Air {
+  var weather = Climate {}.dawn_air()
+  for cell in 0..cell_count {
+    if is_picked(cell % grid.columns, cell / grid.columns) {
+      weather.water[cell] = air.capacity(weather.parcel(cell).temperature(0)) + cloud
+      weather.heat[cell] -= cloud
+    }
+  }
+
+  weather
+}
+
+test "a hill that's raised into a rainy cloud counts the drops that it meets, and no more" {
+  drops = List.filled_by(grid.columns, column => Drop {
+    x: column * rain.fine,
+    y: 4 * rain.fine,
+    water: air.gram,
+  })
+
+  var sky = staged(air_with_cloud(2 * air.gram, (_, row) => row == 4), drops)
+  sky.step(Ground { plots: [Plot { height: 3 }; ground.plot_count] })
+  expect sky.rain.gauges == [ground.plot_width; ground.plot_count]
+}
+
+test "cloud that a hill has buried doesn't shade the ground beside it" {
+  var land = Ground {}
+  land.plots[4] = Plot { height: 3 }
+
+  // It's too thin to rain, so only its shade can make a difference.
+  foggy = air_with_cloud(air.gram / 3, (column, row) => row < land.elevation(column))
+  var buried = staged(foggy, time: 600), clear = staged(Climate {}.dawn_air(), time: 600)
+  buried.step(land)
+  clear.step(land)
+  expect buried.soil == clear.soil
+}
