@@ -95,3 +95,57 @@ test "cloud that a hill has buried doesn't shade the ground beside it" {
   clear.step(land)
   expect buried.soil == clear.soil
 }
+
+// Returns a sky with random warmth, cloud and rain everywhere below the lid, even in the earth.
+pub fn unsettled(seed: Int, time: Time) -> Sky {
+  var rng = random.new(seed), weather = Climate {}.dawn_air(), drops = List<Drop>()
+  for cell in 0..climate.lid_bottom * grid.columns {
+    weather.heat[cell] += rng.between(-4 * air.degree, 4 * air.degree)
+    weather.water[cell] += rng.between(-2 * air.gram, 12 * air.gram)
+    if rng.chance(0.2) {
+      (column, row) = (cell % grid.columns, cell / grid.columns)
+      drops.push(Drop {
+        x: column * rain.fine,
+        y: row * rain.fine + rain.fine / 2,
+        water: air.gram,
+      })
+    }
+  }
+
+  staged(weather, drops, time)
+}
+
+// Returns the same sky, with the dawn air in place of whatever the hills have buried.
+pub fn with_dawn_in_earth(today: Sky, land: Ground) -> Sky {
+  dawn = today.climate.dawn_air()
+  var weather = copy today.air
+  for column in 0..grid.columns {
+    for row in 0..land.elevation(column) {
+      cell = grid.cell_at(column, row)
+      (weather.heat[cell], weather.water[cell]) = (dawn.heat[cell], dawn.water[cell])
+    }
+  }
+
+  Sky { ..today, clouds: weather.clouds(), air: weather }
+}
+
+type Daytime = Int where 0 <= it <= sun.dusk - 3
+
+test "what a hill has buried makes no difference to the weather" (
+  land: Ground,
+  seed: Int,
+  time: Daytime,
+) {
+  var sky = unsettled(seed, time)
+  var other = with_dawn_in_earth(sky, land)
+  for _ in 0..3 {
+    sky.step(land)
+    other.step(land)
+  }
+
+  expect sky.rain.gauges == other.rain.gauges and sky.rain.drops == other.rain.drops
+  expect sky.soil == other.soil and sky.wind == other.wind
+
+  // The air above the ground is the same, and nothing has gone into the earth or come out of it.
+  expect with_dawn_in_earth(sky, land).air == other.air
+}
