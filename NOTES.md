@@ -19,6 +19,7 @@ None.
 - Each day waits at dawn (06:00) until Space, and stops at dusk (20:00). Drops still in the air then aren't counted, and nor are drops that dry up on the way down.
 - Working the ground is free and unlimited. Gardens can't be changed. A hill has three heights, digging a pond levels it, and raising a pond makes it a meadow.
 - A hill that's raised into falling rain catches the drops that it meets, and they count.
+- Air that a hill buries stays as it was until the hill is lowered. Meanwhile it has no effect on the weather.
 - Trying a day again keeps the ground and empties the gauges. The same work at the same times gives the same weather, at either speed.
 - The next day can be started at any time. It keeps the ground, except that new gardens replace their plots and old ones become meadow.
 - The outer gardens are 3 plots apart on day 1, and one more each day up to 8. After day 1, the lid may be up to half a degree warmer.

@@ -1,5 +1,5 @@
 // The land below the sky: a row of plots, each with a cover and a height.
-import ./grid { Column }
+import ./grid { Cell, Column }
 
 pub const plot_count = 16
 pub const plot_width = grid.columns / plot_count
@@ -83,4 +83,10 @@ pub fn Ground.terrain(self) -> Terrain {
   var terrain: Terrain = [0; grid.columns]
   for column in 0..grid.columns { terrain[column] = @elevation(column) }
   terrain
+}
+
+// A cell of earth keeps the air that its hill buried, which has no effect until the hill is
+// lowered.
+pub fn is_earth(terrain: Terrain, cell: Cell) -> Bool {
+  cell / grid.columns < terrain[cell % grid.columns]
 }

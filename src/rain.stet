@@ -75,7 +75,7 @@ pub fn Rain.load(self) -> Layer {
 }
 
 // Turns some thick cloud into drops. The heat that their water gave off stays in the air.
-pub fn Rain.form(edit self, edit sky: Air, clouds: Layer, edit rng: Rng) {
+pub fn Rain.form(edit self, edit sky: Air, clouds: Layer, terrain: Terrain, edit rng: Rng) {
   proved require sky.has_right_clouds(clouds)
 
   claim sky.water.sum() + @water() == (old sky.water).sum() + (old self).water()
@@ -88,8 +88,12 @@ pub fn Rain.form(edit self, edit sky: Air, clouds: Layer, edit rng: Rng) {
     drop.water == (old sky.water)[drop.cell()] - sky.water[drop.cell()] == drop_water
   }
 
+  // None starts inside a hill, where it would be counted without having fallen.
+  claim every drop in @drops[(old @drops).size..] { drop.y >= terrain[drop.x / fine] * fine }
+
   load = @load()
   for cell, cloud in clouds {
+    if ground.is_earth(terrain, cell) { continue }
     if cloud >= drop_water and rng.below(drop_water) < rain_rate(cloud, load[cell] > 0) {
       sky.water[cell] -= drop_water
       sky.heat[cell] += drop_water

@@ -14,7 +14,7 @@ fn drops_from(cloud: Amount) -> List<Drop> {
   var shower = Rain.dry(), rng = random.new(1), clouds: Layer = [0; cell_count]
   clouds[grid.cell_at(20, 15)] = cloud
   var sky = Air { heat: [300 * air.degree; cell_count], water: [1000 * air.gram; cell_count] }
-  for _ in 0..1000 { shower.form(edit sky, clouds, edit rng) }
+  for _ in 0..1000 { shower.form(edit sky, clouds, flat, edit rng) }
   shower.drops
 }
 

@@ -28,7 +28,7 @@ pub fn Scene.of(weather: Sky, land: Ground) -> Scene {
       and identical(spot.rain, F32(weather.rain.load()[shown]) / F32(air.gram))
   }
 
-  light = sun.light(weather.clouds, weather.time)
+  light = sun.light(weather.clouds, land.terrain(), weather.time)
   rain = weather.rain.load()
   lid = (
     weather.climate.parcel(climate.lid_bottom).heat,

@@ -64,8 +64,8 @@ pub fn Sky.step(edit self, land: Ground) {
   @time += 1
   terrain = land.terrain()
   @wind.step(@lightness(), terrain)
-  @soil.soak(land, sun.light(@clouds, @time), @time)
-  @rain.form(edit @air, @clouds, edit @rng)
+  @soil.soak(land, sun.light(@clouds, terrain, @time), @time)
+  @rain.form(edit @air, @clouds, terrain, edit @rng)
   spec before_soil = @air.water.sum()
   @soil.release(edit @air, land, edit @rng)
   spec from_soil = @air.water.sum() - before_soil

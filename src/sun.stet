@@ -2,6 +2,7 @@
 import math { pi }
 import ./air { Layer }
 import ./grid { Column, Row, cell_at, columns, rows }
+import ./ground { Terrain }
 
 const dawn_hour = 6
 const dusk_hour = 20
@@ -35,7 +36,7 @@ pub fn height(time: Time) -> F64 { (pi * progress(time)).sin() }
 pub type Light = [F64; grid.cell_count]
 
 // Follows the rays down from the top. The sun rises on the left, so morning shadows fall rightward.
-pub fn light(clouds: Layer, time: Time) -> Light {
+pub fn light(clouds: Layer, terrain: Terrain, time: Time) -> Light {
   slant = max_slant * (pi * progress(time)).cos()
   var reaching: Light = [0.0; grid.cell_count], rays = [1.0; columns]
   for row in reverse 0..rows {
@@ -43,7 +44,9 @@ pub fn light(clouds: Layer, time: Time) -> Light {
     for ray in 0..columns {
       cell = cell_at(grid.wrap(ray + drift), row)
       reaching[cell] = skylight + (1.0 - skylight) * rays[ray]
-      rays[ray] *= F64(halving_cloud) / F64(halving_cloud + clouds[cell])
+      if not ground.is_earth(terrain, cell) {
+        rays[ray] *= F64(halving_cloud) / F64(halving_cloud + clouds[cell])
+      }
     }
   }
 

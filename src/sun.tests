@@ -1,3 +1,7 @@
+import ./ground { Ground }
+
+const flat = Ground {}.terrain()
+
 test clock {
   0    => "06:00"
   1803 => "13:30"
@@ -8,7 +12,7 @@ test clock {
 fn shaded_columns(time: Time) -> List<Int> {
   var clouds: Layer = [0; grid.cell_count]
   clouds[cell_at(48, 10)] = air.gram
-  reaching = light(clouds, time)
+  reaching = light(clouds, flat, time)
   List.filled_by(columns, column => column).filter(column => reaching[column] < 1.0)
 }
 
@@ -18,6 +22,6 @@ test "a cloud's shadow swings from right to left as the day goes by" {
 }
 
 test "a thick cloud is lit on top, and leaves only skylight below" {
-  reaching = light([2 * air.gram; grid.cell_count], dusk / 2)
+  reaching = light([2 * air.gram; grid.cell_count], flat, dusk / 2)
   expect reaching[cell_at(0, rows - 1)] == 1.0 and reaching[0].is_near(skylight, 0.001)
 }

@@ -42,8 +42,8 @@ fn Twin.step(edit self) {
 
   @time += 1
   @wind.step(lightness, land.terrain())
-  @soil.soak(land, sun.light(@clouds, @time), @time)
-  @rain.form(edit @air, @clouds, edit @rng)
+  @soil.soak(land, sun.light(@clouds, land.terrain(), @time), @time)
+  @rain.form(edit @air, @clouds, land.terrain(), edit @rng)
   @soil.release(edit @air, land, edit @rng)
   flow.carry(edit @air, @wind)
   @rain.fall(@wind)
