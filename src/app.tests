@@ -24,3 +24,8 @@ test "the next day waits at dawn, and keeps the player's work" {
   expect app.day.number == 2 and app.sky.time == 0 and app.ground.plots[0].cover == :pond
   expect app.day.gardens.all(plot => app.ground.plots[plot].cover == :garden)
 }
+
+// Returns a game that has this sky over this ground.
+pub fn staged(weather: Sky, land: Ground, diary: Diary = Diary {}) -> App {
+  App { ..App.new(1), sky: weather, ground: land, diary }
+}

@@ -1,4 +1,5 @@
 import ./climate { Climate }
+import ./grid
 
 fn news_at_dawn(notes: Diary) -> Text { notes.news(Sky.at_dawn(Climate {}, 1)) }
 
@@ -26,4 +27,13 @@ test "the verdict says what went wrong, on one line of 80 columns" {
   for index, start in ["The lid held", "The storm was weak", "2 of 3 got", "Every garden"] {
     expect verdicts[index].starts_with(start) and verdicts[index].size <= 80
   }
+}
+
+test "cold outflow is noticed in a valley that has warmed since dawn" {
+  var weather = sky.warmed_above(ground.valley(), 6 * air.degree), notes = Diary { breakthrough: 5 }
+  weather.water[grid.cell_at(48, 20)] = 20 * air.gram
+  weather.heat[grid.cell_at(48, 0)] -= 4 * air.degree
+  drop = Drop { x: 48 * rain.fine, y: rain.fine / 2, water: 1 }
+  notes.observe(sky.staged(weather, [drop], time: 9), ground.valley())
+  expect notes.outflow == 9
 }

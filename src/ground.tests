@@ -28,3 +28,10 @@ test "a hill slopes within its own plot, even at the edge of the sky" {
 test "a pond is level, whatever is beside it" (ground: Ground, column: Column) {
   expect ground.cover(column) != :pond or ground.elevation(column) == 0
 }
+
+// High hills, with four level plots from column 36 to column 59.
+pub fn valley() -> Ground {
+  var land = Ground { plots: [Plot { height: 3 }; plot_count] }
+  for index in 6..10 { land.plots[index] = Plot {} }
+  land
+}

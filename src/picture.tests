@@ -186,3 +186,7 @@ test "a bolt is drawn while it flashes, and only then" {
   frame = drawn_sky(sky.staged(Climate {}.dawn_air(), drops, time), (80, 20), :true_color)
   expect places_of("\u{2571}\u{2572}", frame).size == if is_flashing { 10 } else { 0 }
 }
+
+test "the still air of a valley at dawn isn't drawn as cold outflow" {
+  expect places_of("_", drawn((80, 19), ground.valley(), :no_color)).is_empty()
+}

@@ -149,3 +149,15 @@ test "what a hill has buried makes no difference to the weather" (
   // The air above the ground is the same, and nothing has gone into the earth or come out of it.
   expect with_dawn_in_earth(sky, land).air == other.air
 }
+
+// Returns the dawn air, with this much heat added wherever the ground leaves it in the open.
+pub fn warmed_above(land: Ground, heat: Int) -> Air {
+  var weather = Climate {}.dawn_air()
+  for column in 0..grid.columns {
+    for row in land.elevation(column)..climate.lid_bottom {
+      weather.heat[grid.cell_at(column, row)] += heat
+    }
+  }
+
+  weather
+}

@@ -1,4 +1,7 @@
 // A Session runs the view with no terminal.
+import ./air
+import ./ground { Ground }
+import ./sky
 
 const up = "\x1b[A"
 const down = "\x1b[B"
@@ -92,4 +95,12 @@ test "no keys or sizes break the screen" (choices: List<u8>, width: u8, height: 
     player.wait(1)
     expect player.app.ground.plots.count(plot => plot.cover is :garden) == 3
   }
+}
+
+fn line_for(weather: sky.Sky, land: Ground) -> Text { commentary(app.staged(weather, land)) }
+
+test "the heat saved isn't watered down by the hills" {
+  weather = sky.staged(sky.warmed_above(ground.valley(), 2 * air.degree), time: 1)
+  expect line_for(weather, ground.valley())
+    == "Sunshine is lifting bubbles of warm, damp air. Heat saved: 2.0°"
 }
