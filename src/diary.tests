@@ -37,3 +37,19 @@ test "cold outflow is noticed in a valley that has warmed since dawn" {
   notes.observe(sky.staged(weather, [drop], time: 9), ground.valley())
   expect notes.outflow == 9
 }
+
+type Warming = Int where 0 <= it <= 10 * air.degree
+
+test "on any ground, outflow is rainy air that's much colder than the open air beside it" (
+  land: Ground,
+  column: grid.Column,
+  warming: Warming,
+) {
+  (chill, is_outflow) = each((3 * air.degree, true), (air.degree * 3 / 2, false))
+  drop = Drop { x: column * rain.fine, y: land.elevation(column) * rain.fine + 1, water: 1 }
+  var weather = sky.warmed_above(land, warming), notes = Diary { breakthrough: 5 }
+  weather.water[grid.cell_at(column, 20)] = 20 * air.gram
+  weather.heat[drop.cell()] -= chill
+  notes.observe(sky.staged(weather, [drop], time: 9), land)
+  expect (notes.outflow is not none) == is_outflow
+}

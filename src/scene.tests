@@ -35,3 +35,16 @@ test "thick cloud has lumps, and thin cloud is only a wisp" {
   expect billows.height_on_lump(scene_with_cloud(3.0), middle) is not none
   expect billows.height_on_lump(scene_with_cloud(0.2), middle) is none
 }
+
+test "on any ground, air looks warm or cold only if it differs from the open air beside it" (
+  land: Ground,
+  column: grid.Column,
+) {
+  var weather = sky.warmed_above(land, 3 * air.degree)
+  expect Scene.of(sky.staged(weather), land).spots.all(spot => spot.warmth == 0.0)
+
+  (cell, degrees) = (cell_at(column, land.elevation(column)), each(-1, 1))
+  weather.heat[cell] += degrees * air.degree
+  warmth = Scene.of(sky.staged(weather), land).spots[cell].warmth
+  expect 0.8 < warmth * F32(degrees) <= 1.0
+}

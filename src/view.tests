@@ -1,4 +1,5 @@
 // A Session runs the view with no terminal.
+import extra/tui
 import ./air
 import ./ground { Ground }
 import ./sky
@@ -103,4 +104,26 @@ test "the heat saved isn't watered down by the hills" {
   weather = sky.staged(sky.warmed_above(ground.valley(), 2 * air.degree), time: 1)
   expect line_for(weather, ground.valley())
     == "Sunshine is lifting bubbles of warm, damp air. Heat saved: 2.0°"
+}
+
+type Tenths = Int where 0 <= it <= 99
+
+test "on any ground, the heat saved is what the open air has gained" (
+  land: Ground,
+  tenths: Tenths,
+) {
+  weather = sky.staged(sky.warmed_above(land, tenths * air.degree / 10), time: 1)
+  expect line_for(weather, land).ends_with("Heat saved: {tenths / 10}.{tenths % 10}°")
+}
+
+fn drawn(weather: sky.Sky, land: Ground) -> List<List<tui.Run>> {
+  var game = app.staged(weather, land), session = ui.Session.new((80, 24))
+  session
+    .render((edit provider) => with ui.View = edit provider { show(edit game, :true_color) })
+    .runs()
+}
+
+test "what a hill has buried makes no difference to the screen" (land: Ground, luck: Int) {
+  weather = sky.unsettled(luck, time: 1000)
+  expect drawn(weather, land) == drawn(sky.with_dawn_in_earth(weather, land), land)
 }
