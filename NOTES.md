@@ -19,12 +19,12 @@ None.
 - Each day waits at dawn (06:00) until Space, and stops at dusk (20:00). Drops still in the air then aren't counted, and nor are drops that dry up on the way down.
 - Working the ground is free and unlimited. Gardens can't be changed. A hill has three heights, digging a pond levels it, and raising a pond makes it a meadow.
 - A hill that's raised into falling rain catches the drops that it meets, and they count.
-- Air that a hill buries stays as it was until the hill is lowered. Meanwhile it has no effect on the weather.
+- Air that a hill buries stays as it was until the hill is lowered. Meanwhile it has no effect on the weather or the screen.
 - Trying a day again keeps the ground and empties the gauges. The same work at the same times gives the same weather, at either speed.
 - The next day can be started at any time. It keeps the ground, except that new gardens replace their plots and old ones become meadow.
 - The outer gardens are 3 plots apart on day 1, and one more each day up to 8. After day 1, the lid may be up to half a degree warmer.
 - From the day's first drop in any gauge, garden or not, the line below the gauges says that the lid is holding but a shower has reached the ground. That stays until a cloud breaks through or dusk comes, and a new dawn forgets it. The line fits in 80 columns.
-- "Heat saved" is the average gain below the lid since dawn, counting the heat that its vapor would give back.
+- "Heat saved" is the average gain of the open air below the lid since dawn, counting the heat that its vapor would give back.
 - Gauges that don't fit side by side take extra lines.
 - The weather waits while the help is open, or the window is smaller than 48 by 12.
 - Lightning is only for show. Nothing is saved between runs.

@@ -93,10 +93,6 @@ pub fn weight_of(liquid: Amount) -> Amount {
   liquid / 8
 }
 
-pub fn mean(layer: Layer, row: Row) -> Int {
-  layer[row * grid.columns..(row + 1) * grid.columns].sum() / grid.columns
-}
-
 pub data Air { heat: Layer, water: Layer }
 
 pub fn Air.parcel(self, cell: Cell) -> Parcel {

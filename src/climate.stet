@@ -79,10 +79,13 @@ pub fn Climate.mix_into(self, edit sky: Air, clouds: Layer) {
 // This treats a whole row alike, so it doesn't change which of its air is lighter.
 fn spread_sinking_air(edit sky: Air, clouds: Layer, outside: Parcel) {
   row = outside.row
-  warmth = max(air.mean(sky.heat, row) + air.mean(clouds, row) - outside.heat, 0)
-  dryness = max(outside.water - air.mean(sky.water, row), 0)
+  warmth = max(mean(sky.heat, row) + mean(clouds, row) - outside.heat, 0)
+  dryness = max(outside.water - mean(sky.water, row), 0)
   for cell in row * columns..(row + 1) * columns {
     sky.heat[cell] -= warmth / warmth_spreading_steps
     sky.water[cell] += dryness / dryness_spreading_steps
   }
 }
+
+// This is only for rows above the highest hill. Lower down, see `ground.open_mean`.
+fn mean(layer: Layer, row: Row) -> Int { layer[row * columns..(row + 1) * columns].sum() / columns }

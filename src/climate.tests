@@ -32,5 +32,5 @@ test "warmth that fills a row above the lid is soon spread over the wide sky" {
   var sky = copy dawn
   for column in 0..columns { sky.heat[cell_at(column, 20)] += 5 * degree }
   for _ in 0..100 { Climate {}.mix_into(edit sky, no_clouds) }
-  expect 0 < air.mean(sky.heat, 20) - air.mean(dawn.heat, 20) < degree / 2
+  expect 0 < mean(sky.heat, 20) - mean(dawn.heat, 20) < degree / 2
 }

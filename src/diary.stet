@@ -10,7 +10,7 @@ import ./sun { Time }
 // A puff can bulge a few rows past the lid and sink back. One that gets this high is free of it.
 const free_row = climate.lid_top + 8
 
-// Outflow is at least this much colder than the rest of its row.
+// Outflow is at least this much colder than the open air in its row.
 const outflow_chill = 2 * air.degree
 
 pub data Diary { first_cloud: Time? = none, breakthrough: Time? = none, outflow: Time? = none }
@@ -27,18 +27,20 @@ pub fn Diary.observe(edit self, weather: Sky, land: Ground) {
 }
 
 fn is_in_outflow(drop: Drop, weather: Sky, land: Ground) -> Bool {
-  drop.row() == land.elevation(drop.column())
-    and weather.air.heat[drop.cell()] <= air.mean(weather.air.heat, drop.row()) - outflow_chill
+  if drop.row() != land.elevation(drop.column()) { return false }
+  usual = ground.open_mean(land.terrain(), drop.row(), cell => weather.air.heat[cell])
+    else panic("the drop is in open air")
+  weather.air.heat[drop.cell()] <= usual - outflow_chill
 }
 
 // Returns a line about a day that's under way.
-pub fn Diary.news(self, weather: Sky) -> Text {
+pub fn Diary.news(self, weather: Sky, land: Ground) -> Text {
   if @outflow is some(time) {
     return "Cold outflow hit the ground at {sun.clock(time)}. It may lift new towers as it spreads."
   }
 
   if @breakthrough is some(time) { return "A cloud broke through the lid at {sun.clock(time)}!" }
-  saved = "Heat saved: {(F64(weather.saved_heat()) / F64(air.degree)).to_fixed(1)}°"
+  saved = "Heat saved: {(F64(weather.saved_heat(land)) / F64(air.degree)).to_fixed(1)}°"
   if weather.rain.gauges.any(drops => drops > 0) {
     return "The warm lid is holding, but a shower has reached the ground. {saved}"
   }

@@ -1,7 +1,7 @@
 import ./climate { Climate }
 import ./grid
 
-fn news_at_dawn(notes: Diary) -> Text { notes.news(Sky.at_dawn(Climate {}, 1)) }
+fn news_at_dawn(notes: Diary) -> Text { notes.news(Sky.at_dawn(Climate {}, 1), Ground {}) }
 
 test "the news is of the latest milestone" {
   expect news_at_dawn(Diary {}).ends_with("damp air. Heat saved: 0.0°")

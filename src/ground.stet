@@ -1,5 +1,5 @@
 // The land below the sky: a row of plots, each with a cover and a height.
-import ./grid { Cell, Column }
+import ./grid { Cell, Column, Row }
 
 pub const plot_count = 16
 pub const plot_width = grid.columns / plot_count
@@ -89,4 +89,18 @@ pub fn Ground.terrain(self) -> Terrain {
 // lowered.
 pub fn is_earth(terrain: Terrain, cell: Cell) -> Bool {
   cell / grid.columns < terrain[cell % grid.columns]
+}
+
+// Returns the average of a value over the open air in this row, or none if it's all earth.
+pub fn open_mean(terrain: Terrain, row: Row, value: fn(Cell) -> Int) -> Int? {
+  var total = 0, count = 0
+  for column in 0..grid.columns {
+    cell = grid.cell_at(column, row)
+    if not is_earth(terrain, cell) {
+      total += value(cell)
+      count += 1
+    }
+  }
+
+  total.checked_div(count)
 }

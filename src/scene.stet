@@ -11,7 +11,7 @@ pub data Spot {
   cloud: F32,   // grams
   rain: F32,    // grams
   light: F32,   // the share of the sun's light that gets here
-  warmth: F32,  // degrees above the rest of the row
+  warmth: F32,  // degrees above the open air in its row
   lid: F32,     // 1 inside the lid, and 0 away from it
 }
 
@@ -28,7 +28,10 @@ pub fn Scene.of(weather: Sky, land: Ground) -> Scene {
       and identical(spot.rain, F32(weather.rain.load()[shown]) / F32(air.gram))
   }
 
-  light = sun.light(weather.clouds, land.terrain(), weather.time)
+  terrain = land.terrain()
+  light = sun.light(weather.clouds, terrain, weather.time)
+  mean_heats =
+    List.filled_by(rows, row => ground.open_mean(terrain, row, cell => cell_heat(weather, cell)))
   rain = weather.rain.load()
   lid = (
     weather.climate.parcel(climate.lid_bottom).heat,
@@ -37,11 +40,11 @@ pub fn Scene.of(weather: Sky, land: Ground) -> Scene {
 
   var spots = List<Spot>()
   for row in 0..rows {
-    usual = mean_heat(weather, land, row)
     for column in 0..columns {
       // A cell of earth takes after the air above it, so that a hill has no halo.
       cell = cell_at(column, max(row, land.elevation(column)))
       heat = cell_heat(weather, cell)
+      usual = mean_heats[cell / columns] else panic("the cell is open air")
       spots.push(Spot {
         cloud: F32(weather.clouds[cell]) / F32(air.gram),
         rain: F32(rain[cell]) / F32(air.gram),
@@ -56,15 +59,6 @@ pub fn Scene.of(weather: Sky, land: Ground) -> Scene {
 }
 
 fn cell_heat(weather: Sky, cell: Cell) -> Int { weather.air.heat[cell] + weather.clouds[cell] }
-
-fn mean_heat(weather: Sky, land: Ground, row: grid.Row) -> Int {
-  var total = 0
-  for column in 0..columns {
-    total += cell_heat(weather, cell_at(column, max(row, land.elevation(column))))
-  }
-
-  total / columns
-}
 
 // The lid is drawn wherever its air has gone, so it bulges over a bubble and tears around a storm.
 fn lid_strength(heat: Int, bottom: Int, top: Int) -> F32 {

@@ -100,14 +100,17 @@ pub fn Sky.cloud_top(self) -> Int? {
   try @clouds.find_last_where(cloud => cloud > 0) / grid.columns
 }
 
-// Returns how much the air below the lid has gained since dawn, on average. That counts its vapor,
-// whose heat a cloud gets back.
-pub fn Sky.saved_heat(self) -> Int {
-  var gained = 0
-  for row in 0..climate.lid_bottom {
-    dawn = @climate.parcel(row)
-    gained += air.mean(@air.heat, row) - dawn.heat + air.mean(@air.water, row) - dawn.water
+// Returns how much the open air below the lid has gained since dawn, on average. That counts its
+// vapor, whose heat a cloud gets back.
+pub fn Sky.saved_heat(self, land: Ground) -> Int {
+  var gained = 0, cells = 0
+  for column in 0..grid.columns {
+    for row in land.elevation(column)..climate.lid_bottom {
+      (now, dawn) = (@air.parcel(grid.cell_at(column, row)), @climate.parcel(row))
+      gained += now.heat - dawn.heat + now.water - dawn.water
+      cells += 1
+    }
   }
 
-  gained / climate.lid_bottom
+  gained / cells
 }

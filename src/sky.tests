@@ -28,7 +28,7 @@ test "the morning sun starts an updraft over a dark field among meadows" {
     .filled_by(grid.columns, column => sky.wind.velocity(column, 1).1)
     .find_max_by(upward => upward)
   expect strongest is some(column) and land.cover(column) == :field
-  expect sky.cloud_top() is none and sky.saved_heat() > 0
+  expect sky.cloud_top() is none and sky.saved_heat(land) > 0
 }
 
 // Returns how fast a patch of the dawn air rises, after one step with this much added to each cell.

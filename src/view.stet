@@ -66,7 +66,7 @@ fn commentary(app: App) -> Text {
     return app.diary.verdict(app.gardens_watered(), app.sky.rain.gauges.sum())
   }
 
-  if app.sky.time > 0 { return app.diary.news(app.sky) }
+  if app.sky.time > 0 { return app.diary.news(app.sky, app.ground) }
   "Each garden (iii) wants {day.drink} drops. Lay out fields and ponds, then press Space."
 }
 

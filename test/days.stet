@@ -9,7 +9,7 @@ import ./helpers { distance, ground_of, towers, verify }
 
 // Returns whether the air on the ground here is cold, and is spreading to both sides.
 fn has_outflow(today: Sky, column: Column) -> Bool {
-  today.air.heat[cell_at(column, 0)] < air.mean(today.air.heat, 0) - 2 * air.degree
+  today.air.heat[cell_at(column, 0)] < today.air.heat[..columns].sum() / columns - 2 * air.degree
     and today.wind.velocity(grid.wrap(column - 5), 0).0 < -0.03
     and today.wind.velocity(grid.wrap(column + 5), 0).0 > 0.03
 }
