@@ -127,3 +127,18 @@ test "what a hill has buried makes no difference to the screen" (land: Ground, l
   weather = sky.unsettled(luck, time: 1000)
   expect drawn(weather, land) == drawn(sky.with_dawn_in_earth(weather, land), land)
 }
+
+fn dawn_without_colors(size: (Int, Int)) -> Text {
+  var game = App.new(seed), session = ui.Session.new(size)
+  session
+    .render((edit provider) => with ui.View = edit provider { show(edit game, :no_color) })
+    .text()
+}
+
+test "the lid can be seen in a window of 80 by 26" {
+  expect dawn_without_colors((80, 26)).contains("-".repeat(80))
+}
+
+test "the ground can be seen in the smallest window" {
+  expect dawn_without_colors((48, 12)).contains(`"""""""""`)
+}
