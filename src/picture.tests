@@ -190,3 +190,42 @@ test "a bolt is drawn while it flashes, and only then" {
 test "the still air of a valley at dawn isn't drawn as cold outflow" {
   expect places_of("_", drawn((80, 19), ground.valley(), :no_color)).is_empty()
 }
+
+// The smallest window leaves this many rows for the picture, if the gauges take three lines.
+const fewest_rows = 3
+
+// Returns the colors of the pixels in the frame's first column, from the top down.
+fn first_pixels(frame: Frame) -> List<tui.Color> {
+  frame.runs().flat_map(row => {
+    style = row[0].style
+    [if row[0].text.starts_with("▀") { style.color } else { style.background }, style.background]
+  })
+}
+
+test "at any height and on any terminal, the lid is drawn in its place, and so is the ground" {
+  dawn_air = sky.staged(Climate {}.dawn_air(), time: noon)
+  support = each(ColorSupport.all)
+  for height in fewest_rows..=70 {
+    frame = drawn_sky(dawn_air, (48, height), support)
+    (is_lid, has_ground) = match support {
+      :true_color => {
+        colors = first_pixels(frame)
+        (red, green, blue) = channels(colors[colors.size - 1])
+        (colors.map(color => 0.9 < hue(color) < 1.2), green > red > blue)
+      }
+      :ansi256 => {
+        colors = first_pixels(frame)
+        (colors.map(color => color == :numbered(180)), colors.last() == :numbered(70))
+      }
+      :ansi16 | :no_color | :plain => {
+        lines = frame.text().lines()
+        (lines.map(line => line == "-".repeat(48)), lines.last() == `"`.repeat(48))
+      }
+    }
+
+    // The lid is a little more than a third of the way up.
+    first = is_lid.find(true) else panic("there's no lid in {height} rows")
+    expect F64(first) / F64(is_lid.size) < 0.68 and F64(first + 1) / F64(is_lid.size) > 0.58
+    expect is_lid.count(seen => seen) <= 1 + is_lid.size / 20 and has_ground
+  }
+}
