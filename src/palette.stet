@@ -47,10 +47,11 @@ pub fn cover_color(cover: Cover) -> Rgb {
   }
 }
 
-pub type Palette { mood: Mood, sun_at: shading.Vec2, stretch: F32 }
+pub type Palette { mood: Mood, sun_at: shading.Vec2, stretch: F32, pub readonly pixel_height: F32 }
 
 // `stretch` is a cell's height on the screen over its width, which keeps the sun round.
-pub fn Palette.at(time: sun.Time, stretch: F32) -> Palette {
+// `pixel_height` is in cells.
+pub fn Palette.at(time: sun.Time, stretch: F32, pixel_height: F32) -> Palette {
   height = F32(sun.height(time))
   day = smoothstep(0.0, 0.55, height)
   mood = Mood {
@@ -63,7 +64,12 @@ pub fn Palette.at(time: sun.Time, stretch: F32) -> Palette {
   }
 
   across = 0.05 + 0.9 * F32(sun.progress(time))
-  Palette { mood, sun_at: vec2(across * F32(columns), 1.0 + height * F32(rows - 4)), stretch }
+  Palette {
+    mood,
+    sun_at: vec2(across * F32(columns), 1.0 + height * F32(rows - 4)),
+    stretch,
+    pixel_height,
+  }
 }
 
 pub fn Palette.distance_to_sun(self, x: F32, y: F32) -> F32 {
@@ -74,7 +80,7 @@ pub fn Palette.color(self, view: Scene, x: F32, y: F32) -> Rgb {
   surface = view.surface(x)
   if y < surface { return @earth(view, x, surface, surface - y) }
 
-  spot = view.spot(x, y)
+  spot = view.pixel(x, y, @pixel_height)
   behind = @clear_air(spot, x, y)
   if spot.cloud <= 0.0 { return behind }
 

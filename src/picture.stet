@@ -12,8 +12,8 @@ import ./scene { Scene }
 import ./sketch
 import ./sky { Sky }
 
-// How many cells' depth of earth is shown below level ground.
-const depth_shown: F32 = 1.2
+// At least this many cells' depth of earth is shown below level ground.
+const min_depth: F32 = 1.2
 
 // What's too thin for pixels is drawn over them as a character.
 table Mark       | glyph: Str | color: tui.Color {
@@ -28,7 +28,8 @@ pub fn draw(edit frame: Frame, weather: Sky, land: Ground, support: ColorSupport
   view = Scene.of(weather, land)
   cell_width = F32(frame.columns) / F32(grid.columns)
   cell_height = 2.0 * F32(frame.rows) / F32(grid.rows)
-  paints = Palette.at(weather.time, cell_height / cell_width)
+  paints =
+    Palette.at(weather.time, cell_height / cell_width, height_shown(frame) / F32(2 * frame.rows))
   marks = marks_of(frame, view, weather)
   for row in 0..frame.rows {
     for column in 0..frame.columns {
@@ -79,13 +80,19 @@ fn across_at(frame: Frame, column: Int) -> F32 {
   (F32(column) + 0.5) / F32(frame.columns) * F32(grid.columns)
 }
 
+// Returns how many cells there are from the top of the frame to its bottom. A short frame shows
+// more earth, so that the middle of its lowest pixel is still in the ground.
+fn height_shown(frame: Frame) -> F32 {
+  F32(grid.rows) + max(min_depth, F32(grid.rows) / F32(4 * frame.rows - 2))
+}
+
 // Returns the height in the scene of a point that's this share of the way down a row of the frame.
 fn height_at(frame: Frame, row: Int, down: F32) -> F32 {
-  F32(grid.rows) - (F32(row) + down) / F32(frame.rows) * (F32(grid.rows) + depth_shown)
+  F32(grid.rows) - (F32(row) + down) / F32(frame.rows) * height_shown(frame)
 }
 
 fn row_at(frame: Frame, height: F32) -> Int {
-  down = (F32(grid.rows) - height) / (F32(grid.rows) + depth_shown)
+  down = (F32(grid.rows) - height) / height_shown(frame)
   (down * F32(frame.rows)).to_int_clamped(0, frame.rows - 1)
 }
 

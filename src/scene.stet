@@ -74,6 +74,17 @@ pub fn Scene.spot(self, x: F32, y: F32) -> Spot {
   below * (1.0 - up) + above * up
 }
 
+// Returns what a pixel that's this tall shows, if its middle is here. The lid may be thinner than a
+// pixel, so it shows if it's in any row that the pixel covers.
+pub fn Scene.pixel(self, x: F32, y: F32, height: F32) -> Spot {
+  var seen = @spot(x, y)
+  for row in between_centers(y - height / 2.0).0 + 1..=between_centers(y + height / 2.0).0 {
+    seen.lid = max(seen.lid, @spot(x, F32(row) + 0.5).lid)
+  }
+
+  seen
+}
+
 fn Scene.nearest(self, column: Int, row: Int) -> Spot {
   @spots[cell_at(grid.wrap(column), row.clamp(0, rows - 1))]
 }

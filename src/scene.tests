@@ -20,7 +20,7 @@ fn scene_with_cloud(grams: F32) -> Scene {
 
 test "cloud is painted in the cloudy cells, and in no others" {
   (cloudy, clear) = (scene_with_cloud(3.0), scene_with_cloud(0.0))
-  colors = Palette.at(cloudy.time, 1.0)
+  colors = Palette.at(cloudy.time, 1.0, 1.0)
   for column in 30..60 {
     for row in 15..33 {
       (x, y) = (F32(column) + 0.5, F32(row) + 0.5)

@@ -36,7 +36,7 @@ pub fn Ink.pixel(self, time: sun.Time) -> tui.Color {
 pub fn ink_at(view: Scene, colors: Palette, x: F32, y: F32) -> Ink {
   if y < view.surface(x) { return earth_ink(view.cover(x)) }
 
-  spot = view.spot(x, y)
+  spot = view.pixel(x, y, colors.pixel_height)
   if spot.cloud > 0.15 {
     height = billows.height_on_lump(view, vec2(x, y)) else return :wisp
     light = spot.light + 0.15 * height
