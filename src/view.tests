@@ -142,3 +142,8 @@ test "the lid can be seen in a window of 80 by 26" {
 test "the ground can be seen in the smallest window" {
   expect dawn_without_colors((48, 12)).contains(`"""""""""`)
 }
+
+test "a loss of heat that's too small to show has no minus sign" {
+  weather = sky.staged(sky.warmed_above(Ground {}, -air.degree / 100), time: 1)
+  expect line_for(weather, Ground {}).ends_with("Heat saved: 0.0°")
+}
