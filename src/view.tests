@@ -106,14 +106,16 @@ test "the heat saved isn't watered down by the hills" {
     == "Sunshine is lifting bubbles of warm, damp air. Heat saved: 2.0°"
 }
 
-type Tenths = Int where 0 <= it <= 99
+type Tenths = Int where -20 <= it <= 99
 
-test "on any ground, the heat saved is what the open air has gained" (
+test "on any ground, the heat saved is what the open air has gained, to the nearest tenth" (
   land: Ground,
   tenths: Tenths,
 ) {
-  weather = sky.staged(sky.warmed_above(land, tenths * air.degree / 10), time: 1)
-  expect line_for(weather, land).ends_with("Heat saved: {tenths / 10}.{tenths % 10}°")
+  gain = tenths * air.degree / 10 + each(-4, 0, 4) * air.degree / 100
+  weather = sky.staged(sky.warmed_above(land, gain), time: 1)
+  sign = if tenths < 0 { "-" } else { "" }
+  expect line_for(weather, land).ends_with("saved: {sign}{tenths.abs() / 10}.{tenths.abs() % 10}°")
 }
 
 fn drawn(weather: sky.Sky, land: Ground) -> List<List<tui.Run>> {
