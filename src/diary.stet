@@ -40,7 +40,7 @@ pub fn Diary.news(self, weather: Sky, land: Ground) -> Text {
   }
 
   if @breakthrough is some(time) { return "A cloud broke through the lid at {sun.clock(time)}!" }
-  saved = "Heat saved: {(F64(weather.saved_heat(land)) / F64(air.degree)).to_fixed(1)}°"
+  saved = "Heat saved: {to_degrees(weather.saved_heat(land))}°"
   if weather.rain.gauges.any(drops => drops > 0) {
     return "The warm lid is holding, but a shower has reached the ground. {saved}"
   }
@@ -50,6 +50,12 @@ pub fn Diary.news(self, weather: Sky, land: Ground) -> Text {
   }
 
   "The warm lid is holding, and puffs only shade the ground. {saved}"
+}
+
+// This rounds to whole tenths first, since a float would print a small loss as -0.0.
+fn to_degrees(heat: Int) -> Text {
+  tenths = (10 * heat + air.degree / 2).floor_div(air.degree)
+  (F64(tenths) / 10.0).to_fixed(1)
 }
 
 // Returns a line about a day that's over, with advice if it went badly.
