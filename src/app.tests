@@ -1,3 +1,6 @@
+import ./air
+import ./rain { Drop }
+
 fn App.run(edit self, beats: Int) {
   @is_paused = false
   for _ in 0..beats { @tick() }
@@ -28,4 +31,13 @@ test "the next day waits at dawn, and keeps the player's work" {
 // Returns a game that has this sky over this ground.
 pub fn staged(weather: Sky, land: Ground, diary: Diary = Diary {}) -> App {
   App { ..App.new(1), sky: weather, ground: land, diary }
+}
+
+test "the game notices outflow on a hilltop" {
+  var weather = sky.air_with_cloud(air.gram, (_, row) => row == 20)
+  drop = Drop { x: 10 * rain.fine, y: 7 * rain.fine - 1, water: air.gram }
+  weather.heat[drop.cell()] -= 4 * air.degree
+  var app = staged(sky.staged(weather, [drop]), ground.valley(), Diary { breakthrough: 0 })
+  app.run(1)
+  expect app.diary.outflow == 1
 }

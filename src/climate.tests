@@ -34,3 +34,22 @@ test "warmth that fills a row above the lid is soon spread over the wide sky" {
   for _ in 0..100 { Climate {}.mix_into(edit sky, no_clouds) }
   expect 0 < mean(sky.heat, 20) - mean(dawn.heat, 20) < degree / 2
 }
+
+test "the wide sky gives nothing to air that's like its own" {
+  dawn = Climate {}.dawn_air()
+  var sky = copy dawn
+  Climate {}.mix_into(edit sky, no_clouds)
+  expect sky == dawn
+}
+
+test "the wide sky slowly evens out the damp above the lid, and leaves the damp below it" {
+  dawn = Climate {}.dawn_air()
+  var sky = copy dawn
+  for (row, grams) in [(5, -1), (18, -1), (20, 1)] {
+    for column in 0..columns { sky.water[cell_at(column, row)] += grams * air.gram }
+  }
+
+  for _ in 0..100 { Climate {}.mix_into(edit sky, no_clouds) }
+  left = [5, 18, 20].map(row => (mean(sky.water, row) - mean(dawn.water, row)) * 100 / air.gram)
+  expect left[0] == -100 and -50 < left[1] < -20 and 80 < left[2] < 95
+}

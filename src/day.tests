@@ -23,3 +23,11 @@ test "only a garden's own gauge gives it a drink" {
   today = Day { number: 1, gardens: [2, 3, 5], climate: Climate {}, seed: 0 }
   expect today.gardens_watered([900, 900, 59, 60, 900, 61, 900, 0, 0, 0, 0, 0, 0, 0, 0, 0]) == 2
 }
+
+test "a later day's lid is at most half a degree warmer than the first's" (
+  seed: Int,
+  number: Number,
+) {
+  extra = Day.of(seed, number).climate.lid_warmth - Day.of(seed, 1).climate.lid_warmth
+  expect 0 <= extra <= air.degree / 2
+}

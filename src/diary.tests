@@ -53,3 +53,20 @@ test "on any ground, outflow is rainy air that's much colder than the open air b
   notes.observe(sky.staged(weather, [drop], time: 9), land)
   expect (notes.outflow is not none) == is_outflow
 }
+
+test "a puff that bulges past the lid is no breakthrough, and a tower is" {
+  (top, is_free) = each((climate.lid_top + 4, false), (climate.lid_top + 10, true))
+  cloudy = sky.air_with_cloud(air.gram, (column, row) => column == 48 and 8 <= row <= top)
+  var notes = Diary {}
+  notes.observe(sky.staged(cloudy, time: 9), Ground {})
+  expect notes.first_cloud == 9 and (notes.breakthrough is not none) == is_free
+}
+
+test "cold, rainy air isn't outflow until it reaches the ground" {
+  var weather = sky.air_with_cloud(air.gram, (_, row) => row == 20)
+  var notes = Diary { breakthrough: 5 }
+  drop = Drop { x: 48 * rain.fine, y: 3 * rain.fine, water: 1 }
+  weather.heat[drop.cell()] -= 4 * air.degree
+  notes.observe(sky.staged(weather, [drop], time: 9), Ground {})
+  expect notes.outflow is none
+}

@@ -2,7 +2,7 @@ import ./ground { Ground, Plot }
 import ./wind { Lightness }
 
 // Returns the wind after a patch of air in the middle has been held this much warmer than the rest.
-fn updraft(degrees: Int, land: Ground) -> Wind {
+pub fn updraft(degrees: Int, land: Ground) -> Wind {
   var lightness: Lightness = [0; cell_count], stirred = Wind.calm()
   for row in 8..12 {
     for column in 46..50 { lightness[cell_at(column, row)] = degrees * air.degree }

@@ -54,3 +54,11 @@ test "it says so if there's no terminal" {
   Terminal.attached = false
   expect main() == 1 and Log.lines.any(line => line.contains("can't use the terminal"))
 }
+
+test "a terminal with no colors gets a sky of characters" {
+  run_as_written()
+  Env.vars = Map.of_pairs([("TERM", "xterm-256color"), ("NO_COLOR", "1")])
+  Stdin.after(1s, "q")
+  expect main() == 0
+  expect Stdout.out.contains("-".repeat(80)) and not Stdout.out.contains("▀")
+}

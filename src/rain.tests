@@ -1,4 +1,5 @@
 import ./climate { Climate }
+import ./flow
 import ./ground { Ground, Plot }
 
 const flat = Ground {}.terrain()
@@ -51,4 +52,23 @@ test "a drop that dries up chills the air, and no gauge counts it" {
   expect shower.drops.is_empty() and shower.gauges.sum() == 0
   expect sky.water[cell] == dawn.water[cell] + drop_water
   expect sky.heat[cell] == dawn.heat[cell] - drop_water
+}
+
+fn after_falling(drop: Drop, breeze: Wind) -> Drop {
+  var shower = falling([drop])
+  shower.fall(breeze)
+  shower.drops[0]
+}
+
+test "the wind blows a drop along, and a strong updraft lifts one" {
+  rising = flow.updraft(100, Ground {})
+  (west, east, inside) = (drop_at(45, 7), drop_at(50, 7), drop_at(48, 10))
+  expect after_falling(west, rising).x > west.x and after_falling(east, rising).x < east.x
+  expect after_falling(inside, rising).y > inside.y > after_falling(inside, Wind.calm()).y
+}
+
+test "a drop that drifts out of one side comes back in at the other" {
+  last = grid.columns * fine - 1
+  expect after_falling(Drop { ..drop_at(0, 5), drift: -1 }, Wind.calm()).x == last
+  expect after_falling(Drop { ..drop_at(0, 5), x: last, drift: 1 }, Wind.calm()).x == 0
 }

@@ -161,3 +161,16 @@ pub fn warmed_above(land: Ground, heat: Int) -> Air {
 
   weather
 }
+
+test "a cloud's shade keeps the ground below it from warming the air as much" {
+  (noon, below) = (sun.dusk / 2, grid.cell_at(48, 0))
+  var shaded = staged(air_with_cloud(air.gram / 3, (_, row) => 8 <= row < 30), time: noon)
+  var sunny = staged(Climate {}.dawn_air(), time: noon)
+  for _ in 0..20 {
+    shaded.step(Ground {})
+    sunny.step(Ground {})
+  }
+
+  dawn = Climate {}.dawn_air().heat[below]
+  expect 0 < shaded.air.heat[below] - dawn < (sunny.air.heat[below] - dawn) * 3 / 4
+}

@@ -36,3 +36,18 @@ test "shade cools a field, and a hill warms it" {
 test "a pond doesn't evaporate into air that's already full" {
   expect output(Plot { cover: :pond }, 1.0, grams: 25).1 == 0
 }
+
+test "the ground gives dry air just the sunshine that it soaked up, as heat or as vapor" (
+  land: Ground,
+) {
+  var earth = Soil.cold(), rng = random.new(1)
+  var sky = Air { heat: [310 * air.degree; grid.cell_count], water: [0; grid.cell_count] }
+  for _ in 0..1000 { earth.soak(land, [1.0; grid.cell_count], noon) }
+  (stored, held) = (earth.stored.sum(), sky.heat.sum())
+  earth.release(edit sky, land, edit rng)
+
+  // Each cell's heat and water are rounded to whole units.
+  given = sky.heat.sum() - held + sky.water.sum()
+  expect given > 0
+  expect (stored - earth.stored.sum() - F64(given)).abs() <= F64(surface_rows * columns)
+}

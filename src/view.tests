@@ -1,7 +1,9 @@
 // A Session runs the view with no terminal.
 import extra/tui
 import ./air
+import ./climate { Climate }
 import ./ground { Ground }
+import ./rain { Drop }
 import ./sky
 
 const up = "\x1b[A"
@@ -148,4 +150,18 @@ test "the ground can be seen in the smallest window" {
 test "a loss of heat that's too small to show has no minus sign" {
   weather = sky.staged(sky.warmed_above(Ground {}, -air.degree / 100), time: 1)
   expect line_for(weather, Ground {}).ends_with("Heat saved: 0.0°")
+}
+
+test "the smallest window shows every gauge in full, even after a deluge" {
+  counts = List.filled_by(ground.plot_count, plot => 1000 + plot)
+  var drops = List<Drop>()
+  for plot, count in counts {
+    drops.grow_by(count, Drop { x: (plot * ground.plot_width + 3) * rain.fine, y: 0, water: 1 })
+  }
+
+  var weather = sky.staged(Climate {}.dawn_air(), drops), player = Player((48, 12))
+  weather.step(Ground {})
+  player.app = app.staged(weather, Ground {})
+  shown = player.screen().words().filter_map(word => word.to_int())
+  expect shown.filter(number => number >= 1000).sorted() == counts
 }
