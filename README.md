@@ -23,7 +23,7 @@ For a first storm, start with `--seed 1`. Put a field on each side of every gard
 ## What's proved
 - **Cloud.** After every step, a cell has cloud only if it holds more water than its temperature allows, and the cloud is just that excess. Warmer air never allows less. The scene that the picture is painted from has each cell's own cloud and rain. The amount that air allows, and painting that scene, are only tested.
 - **Gauges.** Each gauge holds exactly the number of drops that have landed in its plot. A drop is counted only when it meets the ground, it leaves the sky then, and no step leaves one in the earth. The gauges are empty at dawn, and neither a step nor any work on the ground takes a drop out of one. The path that a drop falls along, the shape of the hills, and that the screen shows each count in full, are only tested.
-- **Rising and sinking.** The push between neighboring air is toward lifting the lighter side, and is zero if they match. Warming a whole row alike changes no push. Warming air never makes it heavier. Each cell is weighed down by just the rain that's in it, at a quarter to a third of a degree for each gram, and each step hands that lightness to the wind. What vapor and cloud do to lightness, and the wind that the pushes make, are only tested.
+- **Rising and sinking.** The push between neighboring air is toward lifting the lighter side, and is zero if they match. Making a whole row lighter by the same amount changes no push. Warming air never makes it heavier. Each cell is weighed down by just the rain that's in it, at a quarter to a third of a degree for each gram, and each step hands that lightness to the wind. What vapor and cloud do to lightness, and the wind that the pushes make, are only tested.
 - **Water.** A step neither makes nor loses water, counting the air, the falling drops and those that have landed, apart from what the ground and the wider sky add and remove by design. How much those two give is only tested. Each new drop starts in a cloudy cell, and holds just the water that its cloud gave up. The wind also neither makes nor loses heat.
 - **A new dawn.** Trying a day again starts from that day's untouched sky, with the same ground. The next day's gardens and sky depend only on the seed and its number. The compiler also checks that the weather draws on no luck but the seed, and reads no clock. Planting those gardens, that both speeds give the same day, and that `--seed` is used, are only tested.
 - **The line below the gauges.** It never says that puffs only shade the ground while a gauge holds a drop. It tells of a shower exactly when a gauge holds one, the day is under way, and no breakthrough or outflow has been noticed. Noticing those, drawing the line, and its other words and numbers are only tested.

@@ -76,7 +76,8 @@ pub fn Climate.mix_into(self, edit sky: Air, clouds: Layer) {
   }
 }
 
-// This treats a whole row alike, so it doesn't change which of its air is lighter.
+// Every cell in the row loses the same heat and gains the same water. That favors cloudy cells, in
+// which more water condenses and gives some of the heat back.
 fn spread_sinking_air(edit sky: Air, clouds: Layer, outside: Parcel) {
   row = outside.row
   warmth = max(mean(sky.heat, row) + mean(clouds, row) - outside.heat, 0)

@@ -55,9 +55,9 @@ fn twist(lightness: Lightness, column: Column, row: Row) -> Int {
   below + above
 }
 
-// Only the comparison matters: to warm or cool a whole row alike changes no push.
-pub proof fn only_differences_push(a: Lightness, b: Lightness, warming: [Int; rows]) {
-  require every cell in 0..grid.cell_count { b[cell] == a[cell] + warming[cell / columns] }
+// Only the comparison matters: making a whole row lighter or heavier alike changes no push.
+pub proof fn only_differences_push(a: Lightness, b: Lightness, change: [Int; rows]) {
+  require every cell in 0..grid.cell_count { b[cell] == a[cell] + change[cell / columns] }
   claim every column in 0..columns {
     every row in 1..rows { twist(a, column, row) == twist(b, column, row) }
   }
