@@ -53,6 +53,9 @@ pub fn Sky.step(edit self, land: Ground) {
   claim Wind.step.calls.size == 1
   claim before Wind.step(_, lightness, _) { lightness == (old self).lightness() }
 
+  // Rain forms above the ground as it is now.
+  claim before Rain.form(_, _, _, hills, _) { hills == land.terrain() }
+
   // No drop is left in the earth, where it would never be counted.
   claim every drop in @rain.drops { drop.is_aloft(land.terrain()) }
 
