@@ -1,7 +1,9 @@
 # Notes
 
 ## Open questions
-None.
+- Must every day be winnable? SPEC.md doesn't say, and nothing ensures it. A search won all 29 later days that it tried, with no work after dawn. README.md's recipe won 8 of them, and 6 took over 100 tries, so some may be too hard for a person. The alternative is to keep the gardens closer, or to choose days from a list that's known to be fair.
+- Is it enough that outflow starts other storms on some ground? With one block of fields, a far storm came on 6 of 6 seeds with the rain's chill, and on 1 without. With README.md's first layout it was 6 and 5, and with two blocks 6 and 6. The alternative is to retune the weather, which would change every day's gauges.
+- Should `n` ask first? It's next to `m`, it ends the day at once, and no key goes back to an earlier day. The alternative is to ask unless it's dusk.
 
 ## Rules that must always hold
 1. Air rises or sinks only by comparison with the air around it. Lighter air goes up, heavier air goes down, and air that matches its neighbors stays put, however hot they all are.

@@ -22,7 +22,7 @@ For a first storm, start with `--seed 1`. Put a field on each side of every gard
 
 ## What's proved
 - **Cloud.** After every step, a cell has cloud only if it holds more water than its temperature allows, and the cloud is just that excess. Warmer air never allows less. The scene that the picture is painted from has each cell's own cloud and rain. The amount that air allows, and painting that scene, are only tested.
-- **Gauges.** Each gauge holds exactly the number of drops that have landed in its plot. A drop is counted only when it meets the ground, it leaves the sky then, and no step leaves one in the earth. The gauges are empty at dawn, and neither a step nor any work on the ground takes a drop out of one. The path that a drop falls along, the shape of the hills, and that the screen shows each count in full, are only tested.
+- **Gauges.** Each gauge holds exactly the number of drops that have landed in its plot. No drop starts inside a hill. A drop is counted only when it meets the ground, it leaves the sky then, and no step leaves one in the earth. The gauges are empty at dawn, and neither a step nor any work on the ground takes a drop out of one. The path that a drop falls along, the shape of the hills, and that the screen shows each count in full, are only tested.
 - **Rising and sinking.** The push between neighboring air is toward lifting the lighter side, and is zero if they match. Making a whole row lighter by the same amount changes no push. Warming air never makes it heavier. Each cell is weighed down by just the rain that's in it, at a quarter to a third of a degree for each gram, and each step hands that lightness to the wind. What vapor and cloud do to lightness, and the wind that the pushes make, are only tested.
 - **Water.** A step neither makes nor loses water, counting the air, the falling drops and those that have landed, apart from what the ground and the wider sky add and remove by design. How much those two give is only tested. Each new drop starts in a cloudy cell, and holds just the water that its cloud gave up. The wind also neither makes nor loses heat.
 - **A new dawn.** Trying a day again starts from that day's untouched sky, with the same ground. The next day's gardens and sky depend only on the seed and its number. The compiler also checks that the weather draws on no luck but the seed, and reads no clock. Planting those gardens, that both speeds give the same day, and that `--seed` is used, are only tested.
@@ -32,6 +32,7 @@ For a first storm, start with `--seed 1`. Put a field on each side of every gard
 - **The ground decides the weather.** Whole days are run, on a few seeds, to check that the lid stops the puffs over a meadow, that prepared ground grows a tower after noon with cold outflow and then another tower, and that the first day above is won. It isn't known that every later day can be won.
 - **The outflow starts other storms.** On one layout and three seeds, each day is run twice from its first tower. A storm starts far away when the rain chills the air below the lid, and none does when it doesn't. On other ground, a second storm may start with no help from the outflow.
 - **Wild ground doesn't break the sky.** Six rough days are run, some with all of the ground remade every few steps. The heat, the water and the wind stay within earthly limits, and the picture can be drawn. Arithmetic that could overflow is checked as the game runs.
-- **The picture.** Staged clouds and drops are drawn for every kind of terminal, and have to show where they are and nowhere else. Every screen of one stormy day, with no colors, is compared with its sky.
+- **What a hill buries has no effect.** On random ground, skies that differ only inside the hills get the same weather and the same screen. The heat saved, the outflow and the warmth in the picture go by the open air alone.
+- **The picture.** The lid and the ground are drawn at every height from 3 rows to 70. Staged clouds and drops are drawn for every kind of terminal, and have to show where they are and nowhere else. Every screen of one stormy day, with no colors, is compared with its sky.
 - **The same day again.** A stormy day with work partway through gives the same gauges at both speeds, and the first day's gauges at dusk are checked to the drop.
 - **The line below the gauges** is compared with them on every screen of the days that are played through the screen.
