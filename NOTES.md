@@ -1,9 +1,7 @@
 # Notes
 
 ## Open questions
-- Must every day be winnable? SPEC.md doesn't say, and nothing ensures it. A search won all 29 later days that it tried, with no work after dawn. README.md's recipe won 8 of them, and 6 took over 100 tries, so some may be too hard for a person. The alternative is to keep the gardens closer, or to choose days from a list that's known to be fair.
-- Is it enough that outflow starts other storms on some ground? With one block of fields, a far storm came on 6 of 6 seeds with the rain's chill, and on 1 without. With README.md's first layout it was 6 and 5, and with two blocks 6 and 6. The alternative is to retune the weather, which would change every day's gauges.
-- Should `n` ask first? It's next to `m`, it ends the day at once, and no key goes back to an earlier day. The alternative is to ask unless it's dusk.
+None.
 
 ## Rules that must always hold
 1. Air rises or sinks only by comparison with the air around it. Lighter air goes up, heavier air goes down, and air that matches its neighbors stays put, however hot they all are.
@@ -14,6 +12,8 @@
 6. Nothing that I do to the ground, at any time of day, breaks the sky.
 7. The line below the gauges never says that puffs only shade the ground while a gauge shows rain, and never speaks of a shower on the ground while every gauge shows 0.
 8. The same seed and the same work give the same gauges.
+9. The game never moves on from a day unless I answered `y`, or it's dusk and all three gardens had a drink.
+10. Asking and then staying changes nothing. The ground, the cursor and the sky are as they were, and dusk brings the same gauges as if I had never asked.
 
 ## Other rules
 - The ground is 16 plots, each has a gauge, and a gauge's column is its plot's whole width.
@@ -23,10 +23,13 @@
 - A hill that's raised into falling rain catches the drops that it meets, and they count.
 - Air that a hill buries stays as it was until the hill is lowered. Meanwhile it has no effect on the weather or the screen.
 - Trying a day again keeps the ground and empties the gauges. The same work at the same times gives the same weather, at either speed.
-- The next day can be started at any time. It keeps the ground, except that new gardens replace their plots and old ones become meadow.
+- At dusk, with all three gardens watered, `n` starts the next day at once. At any other time it only asks, in a box that can be read in full at 48 by 12: `Leave day 1 for good? Press y for day 2, or any other key to stay.`
+- At that question, `y` starts the next day, and `q` and Ctrl-C quit. Any other key closes it and does nothing else. `y` does nothing when there's no question, and `n` does nothing while the help is open.
+- Keys count in the order typed, however quickly they come.
+- The next day keeps the ground, except that new gardens replace their plots and old ones become meadow.
 - The outer gardens are 3 plots apart on day 1, and one more each day up to 8. After day 1, the lid may be up to half a degree warmer.
 - From the day's first drop in any gauge, garden or not, the line below the gauges says that the lid is holding but a shower has reached the ground. That stays until a cloud breaks through or dusk comes, and a new dawn forgets it. The line fits in 80 columns.
 - "Heat saved" is the average gain of the open air below the lid since dawn, counting the heat that its vapor would give back.
 - Gauges that don't fit side by side take extra lines.
-- The weather waits while the help is open, or the window is smaller than 48 by 12.
+- The weather waits while the help or the question is open, or the window is smaller than 48 by 12. In such a window only quitting works, and an open question is still there when it's large enough again.
 - Lightning is only for show. Nothing is saved between runs.
