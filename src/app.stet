@@ -17,9 +17,10 @@ pub type App {
   pub is_paused: Bool = true,
   pub is_fast: Bool = false,
   pub is_showing_help: Bool = false,
+  pub readonly is_asking_to_leave: Bool = false,
 }
   // Only a new dawn makes the gauges forget a drop.
-  claim every method except [retry_day, next_day] {
+  claim every method except [retry_day, next_day, ask_for_next_day, answer] {
     (old @sky.rain.landed).is_prefix_of(@sky.rain.landed)
   }
 
@@ -37,7 +38,7 @@ pub fn App.move_right(edit self) { @cursor = (@cursor + 1) % ground.plot_count }
 pub fn App.work(edit self, work: Work) { @ground.work_on(@cursor, work) }
 
 pub fn App.is_running(self) -> Bool {
-  not @is_paused and not @is_showing_help and not @sky.is_dusk()
+  not @is_paused and not @is_showing_help and not @is_asking_to_leave and not @sky.is_dusk()
 }
 
 // Lets one beat of real time go by.
@@ -64,7 +65,24 @@ pub fn App.retry_day(edit self) {
   @is_paused = true
 }
 
-pub fn App.next_day(edit self) {
+// No key goes back to an earlier day, so this only opens a question unless the day is over and won.
+pub fn App.ask_for_next_day(edit self) {
+  if @sky.is_dusk() and @gardens_watered() == day.garden_count {
+    @next_day()
+  } else {
+    @is_asking_to_leave = true
+  }
+}
+
+// Closes that question.
+pub fn App.answer(edit self, wants_to_leave: Bool) {
+  require @is_asking_to_leave
+
+  @is_asking_to_leave = false
+  if wants_to_leave { @next_day() }
+}
+
+fn App.next_day(edit self) {
   // How the earlier days went makes no difference to the new one's gardens or its dawn.
   claim @seed == old @seed and @day == Day.of(@seed, old @day.number + 1)
   claim identical(@sky, Sky.at_dawn(@day.climate, @day.seed)) and @diary == Diary {}

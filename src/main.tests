@@ -24,7 +24,7 @@ fn first_days(seed: Str) -> List<u8> {
   Env.arguments = ["--seed", "{seed}"]
   Stdout.out = []
   for seconds in 1..=4 {
-    Stdin.after(1s * seconds, if seconds < 4 { "n" } else { "q" })
+    Stdin.after(1s * seconds, if seconds < 4 { "ny" } else { "q" })
   }
 
   expect main() == 0

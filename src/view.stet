@@ -6,6 +6,7 @@ import ./app { App }
 import ./day
 import ./help
 import ./picture
+import ./question
 import ./strip
 import ./sun
 
@@ -28,6 +29,7 @@ pub fn show(edit app: App, support: ColorSupport) {
     handle_ground_keys(edit app)
     handle_day_keys(edit app)
     if app.is_showing_help and help.show() { app.is_showing_help = false }
+    if app.is_asking_to_leave { question.show(edit app) }
   })
 
   if ui.is_pressed(:char('q')) { ui.quit() }
@@ -95,7 +97,7 @@ fn handle_day_keys(edit app: App) {
   if ui.is_pressed(:char(' ')) { app.is_paused = not app.is_paused }
   if ui.is_pressed(:char('s')) { app.is_fast = not app.is_fast }
   if ui.is_pressed(:char('r')) { app.retry_day() }
-  if ui.is_pressed(:char('n')) { app.next_day() }
+  if ui.is_pressed(:char('n')) { app.ask_for_next_day() }
   if ui.is_pressed(:char('?')) { app.is_showing_help = true }
 }
 

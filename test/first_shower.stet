@@ -45,7 +45,7 @@ fn a_new_dawn_forgets_the_shower() {
   verify(player.screen == first_try, "trying the day again forgets the shower")
 
   player.wait_until("12:30")
-  player.press("n ")
+  player.press("ny ")
   player.wait()
   player.wait_while_it_says("Sunshine is lifting")
   verify(player.is_dry() and player.line().starts_with(shade), "the next day forgets the shower")

@@ -18,6 +18,11 @@ fn run_until(edit game: App, hours_after_dawn: Int) {
   while game.sky.time < hours_after_dawn * sun.steps_per_hour { game.tick() }
 }
 
+fn leave_day(edit game: App) {
+  game.ask_for_next_day()
+  game.answer(wants_to_leave: true)
+}
+
 // Plays from dawn to dusk, and has a hill up from 11:00 to 15:00.
 fn play(edit game: App) {
   work_on(edit game, [0, 1, 2, 3, 8, 9, 10, 11, 12, 13, 14, 15], :dig_pond)
@@ -31,7 +36,7 @@ fn play(edit game: App) {
 
 fn main() {
   var slow = App.new(2)
-  slow.next_day()
+  leave_day(edit slow)
   play(edit slow)
   verify(slow.sky.rain.gauges.sum() > 0 and slow.diary.breakthrough is not none, "it's stormy")
 
@@ -39,7 +44,7 @@ fn main() {
   var fast = App.new(2)
   fast.is_fast = true
   run_until(edit fast, 1)
-  fast.next_day()
+  leave_day(edit fast)
   run_until(edit fast, 1)
   fast.retry_day()
   play(edit fast)
