@@ -25,7 +25,7 @@ None.
 - Trying a day again keeps the ground and empties the gauges. The same work at the same times gives the same weather, at either speed.
 - At dusk, with all three gardens watered, `n` starts the next day at once. At any other time it only asks, in a box that can be read in full at 48 by 12: `Leave day 1 for good? Press y for day 2, or any other key to stay.`
 - At that question, `y` starts the next day, and `q` and Ctrl-C quit. Any other key closes it and does nothing else. `y` does nothing when there's no question, and `n` does nothing while the help is open.
-- Keys count in the order typed, however quickly they come.
+- Keys count in the order typed, however quickly they come. That includes a key right after Esc. A terminal sends Alt and a key in the same way, so that counts as Esc and then the key.
 - The next day keeps the ground, except that new gardens replace their plots and old ones become meadow.
 - The outer gardens are 3 plots apart on day 1, and one more each day up to 8. After day 1, the lid may be up to half a degree warmer.
 - From the day's first drop in any gauge, garden or not, the line below the gauges says that the lid is holding but a shower has reached the ground. That stays until a cloud breaks through or dusk comes, and a new dawn forgets it. The line fits in 80 columns.

@@ -2,6 +2,9 @@
 import sockets { FakeSignals }
 import system { FakeEnv, FakeLog, FakeStdin, FakeStdout }
 import unix { FakeTerminal }
+import extra/tui
+
+const leave_full_screen = "\x1b[?1049l"
 
 with Env = FakeEnv { arguments: ["--seed", "1"] },
   Log = FakeLog.new(),
@@ -37,9 +40,33 @@ test "the same --seed gives the same days, and another gives others" {
   expect first_days("7") == days and first_days("8") != days
 }
 
+// Types these keys in one burst, and returns the screen that they leave.
+fn screen_after_burst(keys: Str) -> Text {
+  Stdin.after(1s, keys)
+  Stdin.after(2s, "q")
+  expect main() == 0
+  (drawn, _) = Stdout.out.cut_bytes(leave_full_screen)
+  var screen = tui.Pane.new(80, 24, 0)
+  _ = screen.push(drawn)
+  screen.frame(0).text()
+}
+
+test "a key that comes right after Esc still counts" {
+  run_as_written()
+  (keys, top_line) = each(
+    ("n\x1bf", "Day 1  06:00 paused  Plot 8: dark field"),
+    ("n\x1b\x1b[C", "Day 1  06:00 paused  Plot 9: meadow"),
+    ("n\x1by", "Day 1  06:00 paused  Plot 8: meadow"),
+    ("n\x1bny", "Day 2  06:00 paused"),
+    ("?\x1bny", "Day 2  06:00 paused"),
+  )
+  screen = screen_after_burst(keys)
+  expect screen.starts_with(top_line) and not screen.contains("Leave day")
+}
+
 test "Ctrl-C isn't a success" {
   run_as_written()
-  Stdin.after(1s, "\x03")
+  Stdin.after(1s, each("\x03", "n\x03"))
   expect main() == 130
 }
 

@@ -29,7 +29,7 @@ fn Player.screen(edit self) -> Text {
 }
 
 fn Player.press(edit self, keys: Str) -> Text {
-  @session.send_keys(keys)
+  @session.send_keys(keys, uses_alt: false)
   @screen()
 }
 

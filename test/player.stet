@@ -27,7 +27,7 @@ pub fn Player.new(seed: Int, covers: Str, support: ColorSupport = :true_color) -
 }
 
 pub fn Player.press(edit self, keys: Str) {
-  @session.send_keys(keys)
+  @session.send_keys(keys, uses_alt: false)
   @screen = @session
     .render((edit provider) => with ui.View = edit provider { view.show(edit @game, @support) })
     .text()
