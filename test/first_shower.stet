@@ -1,9 +1,6 @@
 // Plays the first storm, whose shower comes before its breakthrough, and reads the news.
 import ./helpers { verify }
-import ./player { Player, shade, shower }
-
-// The ground that README.md suggests for seed 1.
-const first_storm = "ppfpfppfpppppppp"
+import ./player { Player, first_storm, shade, shower }
 
 fn a_shower_is_news_from_its_first_drop() {
   var player = Player(1, first_storm)

@@ -10,6 +10,9 @@ import ./helpers { verify }
 pub const shade = "The warm lid is holding, and puffs only shade the ground. Heat saved: "
 pub const shower = "The warm lid is holding, but a shower has reached the ground. Heat saved: "
 
+// The ground that README.md suggests for seed 1.
+pub const first_storm = "ppfpfppfpppppppp"
+
 pub type Player {
   pub readonly game: App,
   session: ui.Session,
@@ -43,8 +46,15 @@ pub fn Player.press(edit self, keys: Str) {
 // Waits for the next screen of a running day.
 pub fn Player.wait(edit self) {
   verify(@game.is_running(), "the day is running")
-  @session.advance(50ms)
-  @press("")
+  @idle(beats: 1)
+}
+
+// Lets real time go by, whether or not the day is running.
+pub fn Player.idle(edit self, beats: Int) {
+  for _ in 0..beats {
+    @session.advance(50ms)
+    @press("")
+  }
 }
 
 pub fn Player.wait_until(edit self, clock: Str) {

@@ -36,6 +36,8 @@ fn main() {
   wait_for(terminal, edit screen, "Plot 1: dark field")
   terminal.add("s ".bytes)
   wait_for(terminal, edit screen, "Day 1  07:")
+  terminal.add("n".bytes)
+  wait_for(terminal, edit screen, "Leave day 1 for good?")
   terminal.add("q".bytes)
 
   // Read to the end, since it can't end while the terminal's buffer is full.
