@@ -3,6 +3,7 @@ import ./day { Day }
 import ./diary { Diary }
 import ./ground { Ground, PlotIndex, Work }
 import ./sky { Sky }
+import ./sun
 
 const fast_steps_per_beat = 5
 
@@ -20,9 +21,11 @@ pub type App {
   pub readonly is_asking_to_leave: Bool = false,
 }
   // Only a new dawn makes the gauges forget a drop.
-  claim every method except [retry_day, next_day, ask_for_next_day, answer] {
-    (old @sky.rain.landed).is_prefix_of(@sky.rain.landed)
+  claim every method except [retry_day] {
+    if @day.number == old @day.number { (old @sky.rain.landed).is_prefix_of(@sky.rain.landed) }
   }
+  // The only ways out of a day are to ask for the next one, and to answer the question.
+  claim every method except [ask_for_next_day, answer, next_day] { @day == old @day }
 
 pub fn App.new(seed: Int) -> App {
   first = Day.of(seed, 1)
@@ -44,6 +47,7 @@ pub fn App.is_running(self) -> Bool {
 // Lets one beat of real time go by.
 pub fn App.tick(edit self) {
   claim if not (old self).is_running() { identical(self, old self) }
+  claim if old @is_asking_to_leave { identical(self, old self) }
 
   steps = if @is_fast { fast_steps_per_beat } else { 1 }
   for _ in 0..steps {
@@ -65,8 +69,22 @@ pub fn App.retry_day(edit self) {
   @is_paused = true
 }
 
+// The same game in every other way, with the question open or closed.
+pub spec fn App.with_question(self, is_open: Bool) -> App {
+  App { ..self, is_asking_to_leave: is_open }
+}
+
 // No key goes back to an earlier day, so this only opens a question unless the day is over and won.
 pub fn App.ask_for_next_day(edit self) {
+  spec is_won = (old @sky).time == sun.dusk
+    and (every plot in (old @day).gardens { (old @sky).rain.gauges[plot] >= day.drink })
+
+  claim if is_won {
+    @day.number == old @day.number + 1 and @is_asking_to_leave == old @is_asking_to_leave
+  }
+
+  claim if not is_won { identical(self, (old self).with_question(true)) }
+
   if @sky.is_dusk() and @gardens_watered() == day.garden_count {
     @next_day()
   } else {
@@ -77,6 +95,12 @@ pub fn App.ask_for_next_day(edit self) {
 // Closes that question.
 pub fn App.answer(edit self, wants_to_leave: Bool) {
   require @is_asking_to_leave
+
+  claim if wants_to_leave {
+    @day.number == old @day.number + 1 and not @is_asking_to_leave
+  }
+
+  claim if not wants_to_leave { identical(self, (old self).with_question(false)) }
 
   @is_asking_to_leave = false
   if wants_to_leave { @next_day() }

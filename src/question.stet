@@ -16,6 +16,15 @@ pub fn show(edit app: App) {
 
 // Returns false if this event is no answer, and should be handled as usual.
 fn take_answer(edit app: App, event: Event) -> Bool {
+  require app.is_asking_to_leave
+
+  // Only y leaves the day. Anything else can do no more than close the question.
+  claim if event is :key(:char('y'), :plain) {
+    app.day.number == old app.day.number + 1
+  } else {
+    identical(app, (old app).with_question(not result))
+  }
+
   match event {
     :key(:char('q'), :plain) | :key(:char('c'), :ctrl) => return false
     :key(:char('y'), :plain) => app.answer(wants_to_leave: true)
