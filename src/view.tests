@@ -258,3 +258,43 @@ test "n and y do nothing while the help is open" {
   expect screen_after("?ny") == screen_after("?")
   expect screen_after("?ny?") == screen_after("")
 }
+
+table Stroke | keys: Str {
+  next       | "n"
+  yes        | "y"
+  help       | "?"
+  escape     | "\x1b"
+  field      | "f"
+  move       | "\x1b[C"
+  space      | " "
+  retry      | "r"
+}
+
+type Strokes = List<Stroke> where it.size <= 16
+type Showing = game | help | question
+
+test "a burst of keys does just what it would without the questions that were turned down" (
+  strokes: Strokes,
+) {
+  var showing = Showing.game, today = 1, kept = ""
+  for stroke in strokes {
+    match (showing, stroke) {
+      (:question, :yes) => {
+        (showing, today) = (:game, today + 1)
+        kept.add("ny")
+      }
+      (:question, _) | (:help, :help | :escape) => showing = :game
+      (:help, _) | (:game, :yes | :escape) => {}
+      (:game, :next) => showing = :question
+      (:game, :help) => showing = :help
+      (:game, _) => kept.add(stroke.keys)
+    }
+  }
+
+  if showing is :question { kept.add("n") }
+  if showing is :help { kept.add("?") }
+  var player = Player(), twin = Player()
+  expect player.press(strokes.map(stroke => stroke.keys).join("")) == twin.press(kept)
+  expect player.app.day.number == today and player.app.is_paused == twin.app.is_paused
+  expect player.app.is_asking_to_leave == (showing is :question)
+}
