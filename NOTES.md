@@ -25,6 +25,7 @@ None.
 - Trying a day again keeps the ground and empties the gauges. The same work at the same times gives the same weather, at either speed.
 - At dusk, with all three gardens watered, `n` starts the next day at once. At any other time it only asks, in a box that can be read in full at 48 by 12: `Leave day 1 for good? Press y for day 2, or any other key to stay.`
 - At that question, `y` starts the next day, and `q` and Ctrl-C quit. Any other key closes it and does nothing else. `y` does nothing when there's no question, and `n` does nothing while the help is open.
+- A click or a paste is no answer, and leaves the question open. So does a key that the terminal library can't name, such as the keypad's 5 without Num Lock.
 - Keys count in the order typed, however quickly they come. That includes a key right after Esc. A terminal sends Alt and a key in the same way, so that counts as Esc and then the key.
 - The next day keeps the ground, except that new gardens replace their plots and old ones become meadow.
 - The outer gardens are 3 plots apart on day 1, and one more each day up to 8. After day 1, the lid may be up to half a degree warmer.

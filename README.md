@@ -15,7 +15,8 @@ It looks best in a terminal with 24-bit color, of 80 by 24 or more. It also draw
 | ↑ ↓ | Raise or lower a hill |
 | Space | Run or pause. You can work the ground either way |
 | `s` | Switch between slow (a day in 3 minutes) and fast (35 seconds) |
-| `r` `n` | Try this day again, or go on to the next |
+| `r` | Try this day again |
+| `n` | Go on to the next day. It asks first unless the day is over and won: `y` leaves for good, and any other key stays |
 | `?` `q` | Help, and quit |
 
 For a first storm, start with `--seed 1`. Put a field on each side of every garden, make all the other plots ponds, and press Space. The number below each plot is its rain gauge.
@@ -26,13 +27,15 @@ For a first storm, start with `--seed 1`. Put a field on each side of every gard
 - **Rising and sinking.** The push between neighboring air is toward lifting the lighter side, and is zero if they match. Making a whole row lighter by the same amount changes no push. Warming air never makes it heavier. Each cell is weighed down by just the rain that's in it, at a quarter to a third of a degree for each gram, and each step hands that lightness to the wind. What vapor and cloud do to lightness, and the wind that the pushes make, are only tested.
 - **Water.** A step neither makes nor loses water, counting the air, the falling drops and those that have landed, apart from what the ground and the wider sky add and remove by design. How much those two give is only tested. Each new drop starts in a cloudy cell, and holds just the water that its cloud gave up. The wind also neither makes nor loses heat.
 - **A new dawn.** Trying a day again starts from that day's untouched sky, with the same ground. The next day's gardens and sky depend only on the seed and its number. The compiler also checks that the weather draws on no luck but the seed, and reads no clock. Planting those gardens, that both speeds give the same day, and that `--seed` is used, are only tested.
+- **Leaving a day.** Asking for the next day starts it at once if it's dusk and all three gardens have had a drink, and otherwise only opens the question. The weather waits while that's open. `y` then starts the next day, and no other key does. Opening and closing the question change nothing else in the game. Drawing the question, that `n` opens it, that the other keys close it and reach nothing behind it, and the order of keys, are only tested.
 - **The line below the gauges.** It never says that puffs only shade the ground while a gauge holds a drop. It tells of a shower exactly when a gauge holds one, the day is under way, and no breakthrough or outflow has been noticed. Noticing those, drawing the line, and its other words and numbers are only tested.
 
 ## What's only tested
-- **The ground decides the weather.** Whole days are run, on a few seeds, to check that the lid stops the puffs over a meadow, that prepared ground grows a tower after noon with cold outflow and then another tower, and that the first day above is won. It isn't known that every later day can be won.
+- **The ground decides the weather.** Whole days are run, on a few seeds, to check that the lid stops the puffs over a meadow, that prepared ground grows a tower after noon with cold outflow and then another tower, and that the first day above is won. It isn't promised that every later day can be won, and a hard one can be left for the next.
 - **The outflow starts other storms.** On one layout and three seeds, each day is run twice from its first tower. A storm starts far away when the rain chills the air below the lid, and none does when it doesn't. On other ground, a second storm may start with no help from the outflow.
 - **Wild ground doesn't break the sky.** Six rough days are run, some with all of the ground remade every few steps. The heat, the water and the wind stay within earthly limits, and the picture can be drawn. Arithmetic that could overflow is checked as the game runs.
 - **What a hill buries has no effect.** On random ground, skies that differ only inside the hills get the same weather and the same screen. The heat saved, the outflow and the warmth in the picture go by the open air alone.
 - **The picture.** The lid and the ground are drawn at every height from 3 rows to 70. Staged clouds and drops are drawn for every kind of terminal, and have to show where they are and nowhere else. Every screen of one stormy day, with no colors, is compared with its sky.
 - **The same day again.** A stormy day with work partway through gives the same gauges at both speeds, and the first day's gauges at dusk are checked to the drop.
+- **The question.** It's read in windows from 48 by 12 up, and outlasts one that's too small. Random bursts of keys are compared with a model, and a storm that's interrupted by two questions brings the same gauges at dusk.
 - **The line below the gauges** is compared with them on every screen of the days that are played through the screen.

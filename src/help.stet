@@ -12,6 +12,7 @@ const keys = [
   ("s", "switch between slow and fast"),
   ("r", "go back to dawn, and keep the ground"),
   ("n", "go on to the next day, with new gardens"),
+  ("", "(it asks first unless the day is over and won)"),
 ]
 
 // Returns true when the player closes it.

@@ -254,6 +254,12 @@ test "the question outlasts a window that's too small" {
   expect player.session.has_quit()
 }
 
+test "the help says when n asks, and still fits in 80 by 24" {
+  words = boxed(screen_after("?"))
+  expect words.contains("asks first unless the day is over and won")
+  expect words.ends_with("Press ? or Esc to go back.")
+}
+
 test "n and y do nothing while the help is open" {
   expect screen_after("?ny") == screen_after("?")
   expect screen_after("?ny?") == screen_after("")
