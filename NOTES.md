@@ -6,7 +6,7 @@ None.
 ## Rules that must always hold
 1. Air rises or sinks only by comparison with the air around it. Lighter air goes up, heavier air goes down, and air that matches its neighbors stays put, however hot they all are.
 2. Cloud forms only where the air holds more moisture than its temperature allows.
-3. Each gauge shows exactly the number of drops that landed in its column.
+3. Each gauge shows exactly the number of drops that landed in its column, and never any runoff.
 4. Rain isn't made from nothing. The wind only moves water, and every drop is water that a cloud gave up.
 5. My ground decides the weather. The lid stops the puffs over untouched ground, and well-prepared ground builds a storm whose outflow starts others.
 6. Nothing that I do to the ground, at any time of day, breaks the sky.
@@ -14,15 +14,22 @@ None.
 8. The same seed and the same work give the same gauges.
 9. The game never moves on from a day unless I answered `y`, or it's dusk and all three gardens had a drink.
 10. Asking and then staying changes nothing. The ground, the cursor and the sky are as they were, and dusk brings the same gauges as if I had never asked.
+11. A garden's runoff is exactly the drops that landed elsewhere today and ran downhill into it. No drop waters two gardens, or one twice.
+12. A garden that has had a drink keeps it until the next dawn, whatever I do to the ground.
+13. Runoff changes no weather.
 
 ## Other rules
 - The ground is 16 plots, each has a gauge, and a gauge's column is its plot's whole width.
-- The east and west edges join, for the air, the rain and the cursor.
+- The east and west edges join, for the air, the rain, the runoff and the cursor.
 - Each day waits at dawn (06:00) until Space, and stops at dusk (20:00). Drops still in the air then aren't counted, and nor are drops that dry up on the way down.
 - Working the ground is free and unlimited. Gardens can't be changed. A hill has three heights, digging a pond levels it, and raising a pond makes it a meadow.
 - A hill that's raised into falling rain catches the drops that it meets, and they count.
 - Air that a hill buries stays as it was until the hill is lowered. Meanwhile it has no effect on the weather or the screen.
-- Trying a day again keeps the ground and empties the gauges. The same work at the same times gives the same weather, at either speed.
+- A drop runs off as soon as it's counted, over the ground as it is at that moment. Only the plots' heights matter, and flat ground, ponds and gardens are all at 0. Later work never moves that water, or takes it back.
+- Where both neighbors are lower, by however much, the drops that land take turns, west first. Each plot keeps its own turn, which only such drops advance, so the turn outlasts any work on the ground.
+- The flowers, the score, the dusk line and whether `n` asks all count a garden's gauge and its runoff. Whether the storm was weak goes by the gauges alone.
+- Each dawn, whether a retry or a new day, clears the gauges, the runoff and the turns.
+- Trying a day again keeps the ground. The same work at the same times gives the same weather, at either speed.
 - At dusk, with all three gardens watered, `n` starts the next day at once. At any other time it only asks, in a box that can be read in full at 48 by 12: `Leave day 1 for good? Press y for day 2, or any other key to stay.`
 - At that question, `y` starts the next day, and `q` and Ctrl-C quit. Any other key closes it and does nothing else. `y` does nothing when there's no question, and `n` does nothing while the help is open.
 - A click or a paste is no answer, and leaves the question open. So does a key that the terminal library can't name, such as the keypad's 5 without Num Lock.
@@ -31,6 +38,8 @@ None.
 - The outer gardens are 3 plots apart on day 1, and one more each day up to 8. After day 1, the lid may be up to half a degree warmer.
 - From the day's first drop in any gauge, garden or not, the line below the gauges says that the lid is holding but a shower has reached the ground. That stays until a cloud breaks through or dusk comes, and a new dawn forgets it. The line fits in 80 columns.
 - "Heat saved" is the average gain of the open air below the lid since dawn, counting the heat that its vapor would give back.
-- Gauges that don't fit side by side take extra lines.
+- Gauges that don't fit side by side take extra lines, and so do the `+` numbers, which go below all the gauges. With no runoff, no line is set aside for them. If the numbers would squeeze the lid or the ground out of view, the line of keys is shortened.
+- If the top line is too narrow, it cuts the plot's name short and keeps its `<` and `>`.
+- Water trickles along each slope that a drop has run down in the last 5 minutes of the day, whether or not it reached a garden. It stands still while the weather does, and is gone at dusk or once the slope is leveled.
 - The weather waits while the help or the question is open, or the window is smaller than 48 by 12. In such a window only quitting works, and an open question is still there when it's large enough again.
-- Lightning is only for show. Nothing is saved between runs.
+- Lightning and the trickles are only for show. Nothing is saved between runs.
