@@ -58,6 +58,20 @@ pub data Ground { plots: [Plot; plot_count] = [Plot {}; plot_count] }
 
 pub fn plot_of(column: Column) -> PlotIndex { column / plot_width }
 
+pub table Side | step: Int {
+  west         | -1
+  east         | 1
+}
+
+pub fn neighbor(index: PlotIndex, side: Side) -> PlotIndex {
+  (index + side.step).floor_mod(plot_count)
+}
+
+// Returns whether water can run off this side of a plot.
+pub fn Ground.drains(self, index: PlotIndex, side: Side) -> Bool {
+  @plots[neighbor(index, side)].height < @plots[index].height
+}
+
 pub fn Ground.work_on(edit self, index: PlotIndex, work: Work) {
   @plots[index] = @plots[index].after(work)
 }
@@ -69,11 +83,11 @@ pub fn Ground.elevation(self, column: Column) -> Elevation {
   index = plot_of(column)
   offset = column % plot_width
   is_west_half = offset < plot_width / 2
-  neighbor = (if is_west_half { index - 1 } else { index + 1 }).floor_mod(plot_count)
+  beside = neighbor(index, if is_west_half { :west } else { :east })
   from_edge = if is_west_half { offset + 1 } else { plot_width - offset }
 
   top = @plots[index].height * rows_per_height
-  foot = min(@plots[neighbor].height * rows_per_height, top)
+  foot = min(@plots[beside].height * rows_per_height, top)
   foot + ((top - foot) * from_edge).ceil_div(plot_width / 2)
 }
 

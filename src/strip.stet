@@ -1,8 +1,8 @@
-// The rows below the picture: each plot's symbol, the cursor, and the rain gauges.
+// The rows below the picture: each plot's symbol and marks, the cursor, and the rain gauges.
 import shading
 import extra/tui { Frame, Style }
 import ./day
-import ./ground { Cover, Ground, PlotIndex, plot_count }
+import ./ground { Cover, Ground, PlotIndex, Side, plot_count }
 import ./palette
 import ./picture
 
@@ -15,6 +15,16 @@ table symbol(cover: Cover, has_had_drink: Bool) -> Str {
   :pond   | _     => "~"
   :garden | false => "i"
   :garden | true  => "✿"
+}
+
+table mark(side: Side) -> Str {
+  :west => "<"
+  :east => ">"
+}
+
+// Returns a mark for each way that this plot drains.
+pub fn marks(land: Ground, index: PlotIndex) -> Text {
+  Side.all.filter(side => land.drains(index, side)).map(side => mark(side)).join("")
 }
 
 // Returns the first character whose center is in this plot, which is where the picture starts it.
@@ -41,6 +51,8 @@ pub fn draw_plots(edit frame: Frame, land: Ground, gauges: [Size; plot_count], c
       )
     }
 
+    if land.drains(index, :west) { frame.put(start, 0, mark(:west), style) }
+    if land.drains(index, :east) { frame.put(end - 1, 0, mark(:east), style) }
     if index == cursor {
       bracket = Style { color: :yellow, bold: true, reverse: true }
       frame.put(start, 0, "[", bracket)

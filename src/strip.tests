@@ -17,6 +17,16 @@ test "the plots have their symbols, and the cursor has brackets" {
   expect frame.text().starts_with(` """ [===] ~~~  """ `)
 }
 
+test "a plot is marked at each edge that it drains over, even at the edge of the sky" {
+  var frame = Frame.new((48, 1)), land = Ground {}
+  for (index, height) in [(15, 3), (0, 2), (1, 2), (2, 1), (3, 3)] {
+    land.plots[index] = Plot { height }
+  }
+
+  draw_plots(edit frame, land, [0; plot_count], 4)
+  expect frame.text().starts_with(` "  "> " <">["] " `) and frame.text().ends_with(` " <">`)
+}
+
 test "a garden flowers once it has had a drink" {
   var frame = Frame.new((80, 1)), gauges: [Size; plot_count] = [0; plot_count]
   (gauges[0], gauges[1]) = (59, 60)

@@ -88,8 +88,21 @@ fn status_line(app: App) {
       bold: true,
     })
 
-    ui.label("Plot {app.cursor + 1}: {app.ground.plots[app.cursor].title()}", width: :fill)
+    plot_label(app)
     ui.label("Gardens {app.gardens_watered()}/{day.garden_count}", style: Style { bold: true })
+  })
+}
+
+// The cursor's brackets cover the plot's marks, so a narrow window cuts its name short, and not
+// them.
+fn plot_label(app: App) {
+  name = "Plot {app.cursor + 1}: {app.ground.plots[app.cursor].title()}"
+  marks = strip.marks(app.ground, app.cursor)
+  if marks.is_empty() { return ui.label(name, width: :fill) }
+
+  ui.row(width: :fill, gap: 1, () => {
+    ui.label(name)
+    ui.label(marks, width: :fixed(marks.size))
   })
 }
 

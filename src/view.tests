@@ -304,3 +304,38 @@ test "a burst of keys does just what it would without the questions that were tu
   expect player.app.day.number == today and player.app.is_paused == twin.app.is_paused
   expect player.app.is_asking_to_leave == (showing is :question)
 }
+
+// Moves the cursor to this plot, numbered as on the screen, and presses these keys there.
+fn Player.work_on(edit self, number: Int, keys: Str) -> Text {
+  @press(right.repeat((number - 1 - @app.cursor).floor_mod(ground.plot_count)) + keys)
+}
+
+fn plot_row(screen: Str) -> Text {
+  screen.lines().first_where(line => line.contains("[")) else panic("there's no cursor")
+}
+
+test "the marks follow the work at once, and the top line has those that the cursor covers" {
+  var player = Player()
+  for number in 1..=ground.plot_count {
+    _ = player.work_on(number, if number is 3 | 5 | 8 { "f{up}" } else { "p" })
+  }
+
+  ponds = " ~~~ ".repeat(6) + "[~~~]"
+  expect plot_row(player.screen()) == " ~~~  ~~~ <===> iii <===> iii  iii <===> ~~~ {ponds}"
+  expect player.screen().contains("Plot 16: pond  ") and not player.screen().contains("+")
+  expect player.work_on(5, "").contains("Plot 5: dark field on a low hill <>  ")
+  expect plot_row(player.screen()).starts_with(" ~~~  ~~~ <===> iii [===] iii ")
+
+  expect player.work_on(9, up).contains("Plot 9: meadow on a low hill >  ")
+  expect player.work_on(8, "").contains("Plot 8: dark field on a low hill <  ")
+  expect plot_row(player.work_on(16, "")).ends_with(`iii <===  """>` + ponds)
+  _ = player.work_on(9, "p")
+  expect plot_row(player.work_on(16, "")).ends_with("iii <===> ~~~ {ponds}")
+}
+
+test "the top line keeps a plot's marks and the score in any window that the game fits" {
+  var player = Player((each(48, 49, 60, 70, 71, 72), 12))
+  top = player.work_on(16, "f{up}{up}{up}").lines()[0]
+  expect top.starts_with("Day 1  06:00 paused  Plot 16: ") and top.ends_with("  Gardens 0/3")
+  expect top.contains("… <>  ") or top.contains("dark field on a high hill <>  ")
+}
