@@ -1,7 +1,8 @@
 // The state of the game, and what the player can do to it. It knows nothing about the screen.
 import ./day { Day }
 import ./diary { Diary }
-import ./ground { Ground, PlotIndex, Work }
+import ./ground { Ground, PlotIndex, Work, plot_count }
+import ./runoff { Runoff }
 import ./sky { Sky }
 import ./sun
 
@@ -12,6 +13,7 @@ pub type App {
   pub readonly day: Day,
   pub readonly sky: Sky,
   pub readonly ground: Ground,
+  pub readonly runoff: Runoff = Runoff.dry(),
   pub readonly diary: Diary = Diary {},
   pub cursor: PlotIndex = 7,
   // Each day waits at dawn, so that the player can arrange the ground.
@@ -34,9 +36,9 @@ pub fn App.new(seed: Int) -> App {
   App { seed, day: first, sky: Sky.at_dawn(first.climate, first.seed), ground: land }
 }
 
-pub fn App.move_left(edit self) { @cursor = (@cursor - 1).floor_mod(ground.plot_count) }
+pub fn App.move_left(edit self) { @cursor = (@cursor - 1).floor_mod(plot_count) }
 
-pub fn App.move_right(edit self) { @cursor = (@cursor + 1) % ground.plot_count }
+pub fn App.move_right(edit self) { @cursor = (@cursor + 1) % plot_count }
 
 pub fn App.work(edit self, work: Work) { @ground.work_on(@cursor, work) }
 
@@ -52,7 +54,9 @@ pub fn App.tick(edit self) {
   steps = if @is_fast { fast_steps_per_beat } else { 1 }
   for _ in 0..steps {
     if @is_running() {
+      gauges = @sky.rain.gauges
       @sky.step(@ground)
+      @runoff.drain(gauges, @sky.rain.gauges, @ground)
       @diary.observe(@sky, @ground)
     }
   }
@@ -65,6 +69,7 @@ pub fn App.retry_day(edit self) {
   claim @seed == old @seed and @day == old @day and @ground == old @ground
 
   @sky = Sky.at_dawn(@day.climate, @day.seed)
+  @runoff = Runoff.dry()
   @diary = Diary {}
   @is_paused = true
 }
@@ -77,7 +82,9 @@ pub spec fn App.with_question(self, is_open: Bool) -> App {
 // No key goes back to an earlier day, so this only opens a question unless the day is over and won.
 pub fn App.ask_for_next_day(edit self) {
   spec is_won = (old @sky).time == sun.dusk
-    and (every plot in (old @day).gardens { (old @sky).rain.gauges[plot] >= day.drink })
+    and (every plot in (old @day).gardens {
+      (old @sky).rain.gauges[plot] + (old @runoff).drops[plot] >= day.drink
+    })
 
   claim if is_won {
     @day.number == old @day.number + 1 and @is_asking_to_leave == old @is_asking_to_leave
@@ -116,4 +123,11 @@ fn App.next_day(edit self) {
   @retry_day()
 }
 
-pub fn App.gardens_watered(self) -> Size { @day.gardens_watered(@sky.rain.gauges) }
+// Returns each plot's gauge and runoff together, which is what counts toward a garden's drink.
+pub fn App.water(self) -> [Size; plot_count] {
+  var water = @sky.rain.gauges
+  for plot, drops in @runoff.drops { water[plot] += drops }
+  water
+}
+
+pub fn App.gardens_watered(self) -> Size { @day.gardens_watered(@water()) }

@@ -1,4 +1,5 @@
 import ./air
+import ./climate { Climate }
 import ./rain { Drop }
 
 fn App.run(edit self, beats: Int) {
@@ -40,4 +41,40 @@ test "the game notices outflow on a hilltop" {
   var app = staged(sky.staged(weather, [drop]), ground.valley(), Diary { breakthrough: 0 })
   app.run(1)
   expect app.diary.outflow == 1
+}
+
+// Returns a game one step after this time, when so many drops have just landed on each plot. Its
+// gardens should be at indexes 3, 5 and 6.
+pub fn drenched(shape: Str, counts: [Size], time: sun.Time = 0) -> App {
+  var drops = List<Drop>()
+  for plot, count in counts {
+    drops.grow_by(count, Drop { x: (plot * ground.plot_width + 3) * rain.fine, y: 0, water: 1 })
+  }
+
+  var app = staged(sky.staged(Climate {}.dawn_air(), drops, time), runoff.shaped(shape))
+  app.run(1)
+  app
+}
+
+test "a garden has a drink once its gauge and its runoff come to 60" {
+  (on_hill, in_garden, watered) = each((59, 0, 0), (60, 0, 1), (30, 29, 0), (30, 30, 1), (0, 60, 1))
+  app = drenched("111g0gg", [0, 0, on_hill, in_garden])
+  expect app.gardens_watered() == watered and app.sky.rain.gauges[..4] == [0, 0, on_hill, in_garden]
+}
+
+test "working the ground neither moves water that has landed nor takes it back" {
+  var app = drenched("111g0gg", [0, 0, 60, 0, 500])
+  for plot in [2, 4] {
+    app.cursor = plot
+    app.work(each(Work.all))
+    app.run(1)
+    expect app.runoff.drops[..7] == [0, 0, 0, 60, 0, 0, 0] and app.gardens_watered() == 1
+  }
+}
+
+test "each dawn clears the runoff and the turns" {
+  var app = drenched("000g1gg", [0, 0, 0, 0, 3])
+  expect app.runoff.drops[..7] == [0, 0, 0, 2, 0, 1, 0]
+  if each(true, false) { app.retry_day() } else { app.next_day() }
+  expect app.runoff == Runoff.dry()
 }

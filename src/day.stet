@@ -4,7 +4,7 @@ import ./air
 import ./climate { Climate }
 import ./ground { Ground, PlotIndex, plot_count }
 
-// A garden has had a drink once its gauge shows this many drops.
+// A garden has had a drink once its gauge and its runoff come to this many drops.
 pub const drink = 60
 
 pub const garden_count = 3
@@ -50,6 +50,6 @@ pub fn Day.plant(self, edit land: Ground) {
 
 pub fn has_had_drink(drops: Size) -> Bool { drops >= drink }
 
-pub fn Day.gardens_watered(self, gauges: [Size; plot_count]) -> Size {
-  @gardens.count(plot => has_had_drink(gauges[plot]))
+pub fn Day.gardens_watered(self, water: [Size; plot_count]) -> Size {
+  @gardens.count(plot => has_had_drink(water[plot]))
 }

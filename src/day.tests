@@ -19,7 +19,7 @@ test "the gardens get farther apart" {
   expect spans == [3, 4, 8, 8]
 }
 
-test "only a garden's own gauge gives it a drink" {
+test "only a garden's own water gives it a drink" {
   today = Day { number: 1, gardens: [2, 3, 5], climate: Climate {}, seed: 0 }
   expect today.gardens_watered([900, 900, 59, 60, 900, 61, 900, 0, 0, 0, 0, 0, 0, 0, 0, 0]) == 2
 }

@@ -66,7 +66,7 @@ pub fn Diary.verdict(self, watered: Size, total_drops: Int) -> Text {
   } else if total_drops < day.garden_count * day.drink {
     "The storm was weak. Ponds feed it, and fields start it sooner."
   } else {
-    "{watered} of {day.garden_count} got a drink. Storms stand over fields and hills."
+    "{watered} of {day.garden_count} got a drink. Hills can drain rain into gardens."
   }
 
   "{advice} Press r to retry."

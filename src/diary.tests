@@ -27,6 +27,8 @@ test "the verdict says what went wrong, on one line of 80 columns" {
   for index, start in ["The lid held", "The storm was weak", "2 of 3 got", "Every garden"] {
     expect verdicts[index].starts_with(start) and verdicts[index].size <= 80
   }
+
+  expect verdicts[2] == "2 of 3 got a drink. Hills can drain rain into gardens. Press r to retry."
 }
 
 test "cold outflow is noticed in a valley that has warmed since dawn" {

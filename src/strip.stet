@@ -32,7 +32,7 @@ fn start_of(plot: Int, width: Size) -> Int {
   (2 * plot * width + plot_count - 1) / (2 * plot_count)
 }
 
-pub fn draw_plots(edit frame: Frame, land: Ground, gauges: [Size; plot_count], cursor: PlotIndex) {
+pub fn draw_plots(edit frame: Frame, land: Ground, water: [Size; plot_count], cursor: PlotIndex) {
   for index, plot in land.plots {
     (start, end) = (start_of(index, frame.columns), start_of(index + 1, frame.columns))
     color = palette.cover_color(plot.cover)
@@ -46,7 +46,7 @@ pub fn draw_plots(edit frame: Frame, land: Ground, gauges: [Size; plot_count], c
       frame.put(
         column,
         0,
-        if is_edge { " " } else { symbol(plot.cover, day.has_had_drink(gauges[index])) },
+        if is_edge { " " } else { symbol(plot.cover, day.has_had_drink(water[index])) },
         style,
       )
     }

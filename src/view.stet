@@ -40,7 +40,7 @@ fn show_game(app: App, columns: Size, support: ColorSupport) {
   ui.canvas((edit frame) => picture.draw(edit frame, app.sky, app.ground, support))
   ui.canvas(
     height: :fixed(1),
-    (edit frame) => strip.draw_plots(edit frame, app.ground, app.sky.rain.gauges, app.cursor),
+    (edit frame) => strip.draw_plots(edit frame, app.ground, app.water(), app.cursor),
   )
   readings = strip.readings(app.sky.rain.gauges, columns)
   ui.canvas(

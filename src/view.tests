@@ -339,3 +339,15 @@ test "the top line keeps a plot's marks and the score in any window that the gam
   expect top.starts_with("Day 1  06:00 paused  Plot 16: ") and top.ends_with("  Gardens 0/3")
   expect top.contains("… <>  ") or top.contains("dark field on a high hill <>  ")
 }
+
+test "the flowers, the score, the dusk line and n all count the runoff" {
+  (on_hill, is_won) = each((20, true), (19, false))
+  var player = Player()
+  player.app = app.drenched("000g1gg1", [0, 0, 0, 50, on_hill, 50, 59, 2], time: sun.dusk - 1)
+  dusk = player.screen()
+  expect plot_row(dusk).count("✿✿✿") == if is_won { 3 } else { 2 }
+  expect dusk.contains(if is_won { "Gardens 3/3" } else { "Gardens 2/3" })
+  expect dusk.contains("Every garden got a drink!") == is_won
+  expect boxed(player.press("n")) == if is_won { "" } else { question_for(1, 2) }
+  expect player.app.day.number == if is_won { 2 } else { 1 }
+}
