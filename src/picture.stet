@@ -12,6 +12,9 @@ import ./scene { Scene }
 import ./sketch
 import ./sky { Sky }
 
+// With fewer rows than this, there's no room for both the lid and the ground.
+pub const fewest_rows = 3
+
 // At least this many cells' depth of earth is shown below level ground.
 const min_depth: F32 = 1.2
 

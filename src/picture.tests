@@ -191,9 +191,6 @@ test "the still air of a valley at dawn isn't drawn as cold outflow" {
   expect places_of("_", drawn((80, 19), ground.valley(), :no_color)).is_empty()
 }
 
-// The smallest window leaves this many rows for the picture, if the gauges take three lines.
-const fewest_rows = 3
-
 // Returns the colors of the pixels in the frame's first column, from the top down.
 fn first_pixels(frame: Frame) -> List<tui.Color> {
   frame.runs().flat_map(row => {

@@ -1,4 +1,4 @@
-// The rows below the picture: each plot's symbol and marks, the cursor, and the rain gauges.
+// The rows below the picture: each plot's symbol and marks, the cursor, the gauges and the runoff.
 import shading
 import extra/tui { Frame, Style }
 import ./day
@@ -61,21 +61,32 @@ pub fn draw_plots(edit frame: Frame, land: Ground, water: [Size; plot_count], cu
   }
 }
 
-// Where a gauge's number is written.
+// Where a number is written.
 pub data Reading { text: Text, column: Int, line: Size }
+
+// Places every gauge, and below them all, the runoff of each garden that has some.
+pub fn readings(
+  gauges: [Size; plot_count],
+  runoff: [Size; plot_count],
+  width: Size,
+) -> List<Reading> {
+  counts = place(gauges.map(drops => "{drops}"), width, first_line: 0)
+  gains = runoff.map(drops => if drops == 0 { "" } else { "+{drops}" })
+  counts + place(gains, width, first_line: line_count(counts))
+}
 
 // Centers each number below its plot. One that would touch its neighbor goes on a lower line, so
 // that no number is ever cut short or run into another.
-pub fn readings(gauges: [Size; plot_count], width: Size) -> List<Reading> {
+fn place(numbers: [Text], width: Size, first_line: Size) -> List<Reading> {
   var placed = List<Reading>(), line_ends = List<Int>()
-  for plot, drops in gauges {
-    text = "{drops}"
+  for plot, text in numbers {
+    if text.is_empty() { continue }
     centered = (start_of(plot, width) + start_of(plot + 1, width) - text.size) / 2
     column = max(min(centered, width - text.size), 0)
     line = line_ends.find_where(end => end < column) else line_ends.size
     line_ends.grow_to(line + 1, 0)
     line_ends[line] = column + text.size
-    placed.push(Reading { text, column, line })
+    placed.push(Reading { text, column, line: first_line + line })
   }
 
   placed

@@ -2,8 +2,14 @@ import ./ground { Plot }
 
 type Width = Int where min_width <= it <= 300
 
-fn gauge_lines(gauges: [Size; plot_count], width: Size) -> List<Text> {
-  placed = readings(gauges, width)
+const no_runoff: [Size; plot_count] = [0; plot_count]
+
+fn gauge_lines(
+  gauges: [Size; plot_count],
+  width: Size,
+  runoff: [Size; plot_count] = no_runoff,
+) -> List<Text> {
+  placed = readings(gauges, runoff, width)
   var frame = Frame.new((width, line_count(placed)))
   draw_gauges(edit frame, placed)
   frame.text().lines().map(line => "{line.trim_end()}")
@@ -50,9 +56,35 @@ test "every gauge can be read in full" (gauges: [Size; plot_count], width: Width
   lines = gauge_lines(gauges, width)
   shown = lines.flat_map(line => line.words().map(word => word.to_int() else -1))
   expect shown.sorted() == gauges.map(drops => Int(drops)).sorted()
-  for plot, reading in readings(gauges, width) {
+  for plot, reading in readings(gauges, no_runoff, width) {
     expect lines[reading.line][reading.column..].starts_with("{gauges[plot]}")
     expect reading.column < start_of(plot + 1, width)
     expect reading.column + reading.text.size > start_of(plot, width)
   }
+}
+
+test "a garden's runoff is below its gauge" {
+  gauges: [Size; plot_count] = [0, 0, 157, 222, 307, 0, 233, 524, 54, 1, 10, 14, 0, 0, 0, 0]
+  runoff: [Size; plot_count] = [0, 0, 0, 232, 0, 153, 262, 0, 0, 0, 0, 0, 0, 0, 0, 0]
+  expect gauge_lines(gauges, 80, runoff) == [
+    "  0    0   157  222  307   0   233  524  54    1   10   14    0    0    0    0",
+    "               +232      +153 +262",
+  ]
+  expect gauge_lines(gauges, 48, runoff) == [
+    " 0  0 157   307 0 233   54  1 10 14  0  0  0  0",
+    "         222         524",
+    "        +232  +153",
+    "                 +262",
+  ]
+}
+
+test "all runoff can be read in full, and leaves the gauges as they were" (
+  gauges: [Size; plot_count],
+  runoff: [Size; plot_count],
+  width: Width,
+) {
+  (above, lines) = (gauge_lines(gauges, width), gauge_lines(gauges, width, runoff))
+  expect lines[..above.size] == above and not lines.has("")
+  shown = lines[above.size..].flat_map(line => line.words().map(word => "{word}"))
+  expect shown.sorted() == runoff.filter(drops => drops > 0).map(drops => "+{drops}").sorted()
 }

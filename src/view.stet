@@ -13,6 +13,7 @@ import ./sun
 const beat = 50ms
 const min_rows = 12
 const keys = "←→ move  f field  p pond  m meadow  ↑↓ hill  Space run  s speed  ? help  q quit"
+const short_keys = "←→ move  ↑↓ hill  Space run  ? help  q quit"
 
 // This runs again after every key or timer, so the state changes only inside a handler.
 pub fn show(edit app: App, support: ColorSupport) {
@@ -25,7 +26,7 @@ pub fn show(edit app: App, support: ColorSupport) {
     }
 
     if app.is_running() and ui.every("weather", beat) { app.tick() }
-    show_game(app, columns, support)
+    show_game(app, columns, rows, support)
     handle_ground_keys(edit app)
     handle_day_keys(edit app)
     if app.is_showing_help and help.show() { app.is_showing_help = false }
@@ -35,20 +36,29 @@ pub fn show(edit app: App, support: ColorSupport) {
   if ui.is_pressed(:char('q')) { ui.quit() }
 }
 
-fn show_game(app: App, columns: Size, support: ColorSupport) {
+fn show_game(app: App, columns: Size, rows: Size, support: ColorSupport) {
   status_line(app)
   ui.canvas((edit frame) => picture.draw(edit frame, app.sky, app.ground, support))
   ui.canvas(
     height: :fixed(1),
     (edit frame) => strip.draw_plots(edit frame, app.ground, app.water(), app.cursor),
   )
-  readings = strip.readings(app.sky.rain.gauges, columns)
+  readings = strip.readings(app.sky.rain.gauges, app.runoff.drops, columns)
   ui.canvas(
     height: :fixed(strip.line_count(readings)),
     (edit frame) => strip.draw_gauges(edit frame, readings),
   )
   ui.text(commentary(app), style: Style { color: :yellow })
-  ui.text(keys, style: Style { dim: true })
+  if keys_that_fit(rows, strip.line_count(readings)) is some(line) {
+    ui.text(line, style: Style { dim: true })
+  }
+}
+
+// The keys give way to the numbers, so that the picture keeps its lid and its ground.
+fn keys_that_fit(rows: Size, number_lines: Size) -> Str? {
+  // The top line and the plots take a row each. The commentary may take two, and so may the keys.
+  room = rows - 4 - picture.fewest_rows - number_lines
+  if room >= 2 { keys } else if room == 1 { short_keys } else { none }
 }
 
 // Returns the line below the gauges.

@@ -135,8 +135,10 @@ test "what a hill has buried makes no difference to the screen" (land: Ground, l
   expect drawn(weather, land) == drawn(sky.with_dawn_in_earth(weather, land), land)
 }
 
-fn dawn_without_colors(size: (Int, Int)) -> Text {
-  var game = App.new(seed), session = ui.Session.new(size)
+fn dawn_without_colors(size: (Int, Int)) -> Text { without_colors(App.new(seed), size) }
+
+fn without_colors(take game: App, size: (Int, Int)) -> Text {
+  var session = ui.Session.new(size)
   session
     .render((edit provider) => with ui.View = edit provider { show(edit game, :no_color) })
     .text()
@@ -350,4 +352,27 @@ test "the flowers, the score, the dusk line and n all count the runoff" {
   expect dusk.contains("Every garden got a drink!") == is_won
   expect boxed(player.press("n")) == if is_won { "" } else { question_for(1, 2) }
   expect player.app.day.number == if is_won { 2 } else { 1 }
+}
+
+test "a cramped window shows every number, the lid and the ground, and then what keys it can" {
+  (least, last_line) = each(
+    (2, "Space run  s speed  ? help  q quit"),
+    (300, short_keys),
+    (2000, short_keys),
+    (10_000, "for the next\nday."),
+  )
+  counts: List<Size> =
+    List.filled_by(ground.plot_count, plot => if plot < 8 { least + 2 * plot } else { 0 })
+  game = app.drenched("001g1gg1", counts, time: sun.dusk - 1)
+  gains = [least + 6, least / 2 + 4, least / 2 + 7].map(drops => "+{drops}")
+  for size in [(48, 12), (48, 13), (49, 12), (55, 12), (64, 12), (78, 12), (80, 12), (80, 24)] {
+    screen = without_colors(game, size)
+    words = screen.words().map(word => "{word}")
+    expect words.filter(word => word.starts_with("+")).sorted() == gains.sorted()
+    expect counts.all(count => words.has("{count}"))
+    expect screen.contains("-".repeat(size.0)) and screen.contains(`"`.repeat(size.0 / 2 - 1))
+    expect words.join(" ").contains(commentary(game))
+    if size == (48, 12) { expect screen.ends_with(last_line) }
+    if size.1 == 24 { expect screen.ends_with(keys) }
+  }
 }
