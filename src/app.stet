@@ -56,7 +56,7 @@ pub fn App.tick(edit self) {
     if @is_running() {
       gauges = @sky.rain.gauges
       @sky.step(@ground)
-      @runoff.drain(gauges, @sky.rain.gauges, @ground)
+      @runoff.drain(gauges, @sky.rain.gauges, @ground, @sky.time)
       @diary.observe(@sky, @ground)
     }
   }

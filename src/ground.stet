@@ -63,6 +63,11 @@ pub table Side | step: Int {
   east         | 1
 }
 
+// Returns the half of its plot that this column is in.
+pub fn side_of(column: Column) -> Side {
+  if column % plot_width < plot_width / 2 { :west } else { :east }
+}
+
 pub fn neighbor(index: PlotIndex, side: Side) -> PlotIndex {
   (index + side.step).floor_mod(plot_count)
 }
@@ -82,12 +87,11 @@ pub fn Ground.cover(self, column: Column) -> Cover { @plots[plot_of(column)].cov
 pub fn Ground.elevation(self, column: Column) -> Elevation {
   index = plot_of(column)
   offset = column % plot_width
-  is_west_half = offset < plot_width / 2
-  beside = neighbor(index, if is_west_half { :west } else { :east })
-  from_edge = if is_west_half { offset + 1 } else { plot_width - offset }
+  side = side_of(column)
+  from_edge = if side is :west { offset + 1 } else { plot_width - offset }
 
   top = @plots[index].height * rows_per_height
-  foot = min(@plots[beside].height * rows_per_height, top)
+  foot = min(@plots[neighbor(index, side)].height * rows_per_height, top)
   foot + ((top - foot) * from_edge).ceil_div(plot_width / 2)
 }
 

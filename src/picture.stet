@@ -8,6 +8,7 @@ import ./ground { Ground }
 import ./lightning { Bolt }
 import ./palette { Palette }
 import ./rain { Drop }
+import ./runoff { Runoff }
 import ./scene { Scene }
 import ./sketch
 import ./sky { Sky }
@@ -18,14 +19,19 @@ pub const fewest_rows = 3
 // At least this many cells' depth of earth is shown below level ground.
 const min_depth: F32 = 1.2
 
+// A ripple takes this many steps to move down its slope by one character.
+const steps_per_ripple = 4
+
 // What's too thin for pixels is drawn over them as a character.
 table Mark       | glyph: Str | color: tui.Color {
   raindrop       | "╎"        | :rgb(190, 220, 255)
+  trickle        | "≈"        | :rgb(150, 220, 255)
+  ripple         | "•"        | :rgb(150, 220, 255)
   bolt_leftward  | "\u{2571}" | :rgb(255, 250, 150)
   bolt_rightward | "\u{2572}" | :rgb(255, 250, 150)
 }
 
-pub fn draw(edit frame: Frame, weather: Sky, land: Ground, support: ColorSupport) {
+pub fn draw(edit frame: Frame, weather: Sky, land: Ground, water: Runoff, support: ColorSupport) {
   if frame.columns == 0 or frame.rows == 0 { return }
 
   view = Scene.of(weather, land)
@@ -33,7 +39,8 @@ pub fn draw(edit frame: Frame, weather: Sky, land: Ground, support: ColorSupport
   cell_height = 2.0 * F32(frame.rows) / F32(grid.rows)
   paints =
     Palette.at(weather.time, cell_height / cell_width, height_shown(frame) / F32(2 * frame.rows))
-  marks = marks_of(frame, view, weather)
+  var marks = marks_of(frame, view, weather)
+  mark_trickles(edit marks, frame, view, land, water)
   for row in 0..frame.rows {
     for column in 0..frame.columns {
       x = across_at(frame, column)
@@ -134,6 +141,20 @@ fn mark_bolt(edit marks: Marks, frame: Frame, view: Scene, bolt: Bolt) {
     marks[(column, row)] = if is_rightward { :bolt_rightward } else { :bolt_leftward }
     was_rightward = is_rightward
     row += 1
+  }
+}
+
+// A trickle takes the top character of the ground, so it never hides the lid, a cloud or a drop.
+fn mark_trickles(edit marks: Marks, frame: Frame, view: Scene, land: Ground, water: Runoff) {
+  for column in 0..frame.columns {
+    across = across_at(frame, column).to_int_clamped(0, grid.columns - 1)
+    side = ground.side_of(across)
+    if not water.is_trickling(ground.plot_of(across), side, land, view.time) { continue }
+
+    var row = 0
+    while is_above_ground(frame, view, column, row) { row += 1 }
+    has_ripple = (column * side.step - view.time / steps_per_ripple) % 3 == 0
+    marks[(column, row)] = if has_ripple { :ripple } else { :trickle }
   }
 }
 

@@ -5,7 +5,7 @@ import ./sun
 
 fn drawn(size: (Int, Int), land: Ground, support: ColorSupport = :true_color) -> Frame {
   var frame = Frame.new(size)
-  draw(edit frame, Sky.at_dawn(Climate {}, 1), land, support)
+  draw(edit frame, Sky.at_dawn(Climate {}, 1), land, Runoff.dry(), support)
   frame
 }
 
@@ -100,7 +100,7 @@ fn Block.in_air(self) -> Air {
 
 fn drawn_sky(weather: Sky, size: (Int, Int), support: ColorSupport) -> Frame {
   var frame = Frame.new(size)
-  draw(edit frame, weather, Ground {}, support)
+  draw(edit frame, weather, Ground {}, Runoff.dry(), support)
   frame
 }
 
@@ -225,4 +225,66 @@ test "at any height and on any terminal, the lid is drawn in its place, and so i
     expect F64(first) / F64(is_lid.size) < 0.68 and F64(first + 1) / F64(is_lid.size) > 0.58
     expect is_lid.count(seen => seen) <= 1 + is_lid.size / 20 and has_ground
   }
+}
+
+fn drawn_wet(
+  water: Runoff,
+  land: Ground,
+  time: sun.Time,
+  size: (Int, Int),
+  support: ColorSupport,
+) -> Frame {
+  var frame = Frame.new(size)
+  draw(edit frame, sky.staged(Climate {}.dawn_air(), time: time), land, water, support)
+  frame
+}
+
+// Returns the halves of plots that have water on them, counted from the west edge of the sky.
+fn wet_halves(frame: Frame) -> List<Int> {
+  Set.of(places_of("≈•", frame).map(((column, _)) => (2 * column + 1) * 16 / frame.columns))
+    .keys()
+    .sorted()
+}
+
+test "on any terminal, water trickles on the slopes that drops ran down, and on no others" {
+  land = runoff.shaped("01321g0010")
+  (count, halves) = each((0, List<Int>()), (1, [2, 4]), (2, [2, 4, 5, 7, 9]))
+  size = each((48, fewest_rows), (80, 18), (131, 50))
+  water = runoff.of_shower(2, count, land, noon)
+  expect wet_halves(drawn_wet(water, land, noon, size, each(ColorSupport.all))) == halves
+}
+
+test "a trickle lies along the top of the ground, and leaves the sky as it was" {
+  land = runoff.shaped("01321g")
+  size = (each(48, 80), each(fewest_rows, 4, 18, 50))
+  dry = drawn_wet(Runoff.dry(), land, noon, size, :no_color)
+  wet = drawn_wet(runoff.of_shower(2, 2, land, noon), land, noon, size, :no_color)
+  earth = places_of(`",`, dry)
+  for (column, row) in places_of("≈•", wet) {
+    expect earth.has((column, row)) and not earth.has((column, row - 1))
+  }
+
+  expect places_of("-", wet) == places_of("-", dry)
+}
+
+test "a trickle is gone after 5 minutes, at dusk, or once its slope is leveled" {
+  (landed, now, shape, is_seen) = each(
+    (noon, noon + 19, "01", true),
+    (noon, noon + 20, "01", false),
+    (noon, noon, "00", false),
+    (noon, noon, "21", false),
+    (sun.dusk - 1, sun.dusk, "01", false),
+  )
+  water = runoff.of_shower(1, 1, runoff.shaped("01"), landed)
+  frame = drawn_wet(water, runoff.shaped(shape), now, (80, 18), :no_color)
+  expect wet_halves(frame) == if is_seen { [2] } else { [] }
+}
+
+test "ripples move downhill" {
+  land = runoff.shaped("03")
+  water = runoff.of_shower(1, 2, land, noon)
+  ripples = [noon, noon + steps_per_ripple]
+    .map(now => places_of("•", drawn_wet(water, land, now, (96, 18), :no_color)))
+    .map(places => places.map(place => place.0).sorted())
+  expect ripples == [[6, 9], [8, 10]]
 }

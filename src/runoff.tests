@@ -14,16 +14,22 @@ pub fn shaped(shape: Str) -> Ground {
   land
 }
 
-fn Runoff.rain_on(edit self, plot: PlotIndex, count: Size, land: Ground) {
+fn Runoff.rain_on(edit self, plot: PlotIndex, count: Size, land: Ground, time: Time = 0) {
   var gauges: [Size; plot_count] = [5; plot_count]
   gauges[plot] += count
-  @drain([5; plot_count], gauges, land)
+  @drain([5; plot_count], gauges, land, time)
+}
+
+// Returns the runoff of so many drops that land on this plot at this time.
+pub fn of_shower(plot: PlotIndex, count: Size, land: Ground, time: Time = 0) -> Runoff {
+  var water = Runoff.dry()
+  water.rain_on(plot, count, land, time)
+  water
 }
 
 // Returns each garden's runoff, from west to east, after 7 drops land on this plot.
 fn after_shower(shape: Str, plot: PlotIndex) -> List<Size> {
-  var water = Runoff.dry()
-  water.rain_on(plot, 7, shaped(shape))
+  water = of_shower(plot, 7, shaped(shape))
   List.filled_by(shape.size, at => at).filter(at => shape[at] == 'g').map(at => water.drops[at])
 }
 
@@ -59,11 +65,9 @@ test "each plot keeps its own turn, which only a drop that could go either way a
 }
 
 // A slow version, from the ticket's words.
-pub type Model { pub runoff: List<Int> = List.filled(16, 0), forks: List<Int> = [] }
+type Model { runoff: List<Int> = List.filled(16, 0), forks: List<Int> = [] }
 
-pub fn Model.dry() -> Model { Model {} }
-
-pub fn Model.land_drop(edit self, start: Int, land: Ground) {
+fn Model.land_drop(edit self, start: Int, land: Ground) {
   // The ground is laid out three times, so that plots 16 and 1 are neighbors.
   heights = List.filled_by(48, at => land.plots[at % 16].height)
   var at = 16 + start, ways = [-1, 1].filter(way => heights[16 + start + way] < heights[16 + start])
@@ -85,7 +89,7 @@ type Step = shower(Near, Few) | work(Near, Work)
 
 test "runoff agrees with a slow model, however the ground is worked" (steps: List<Step>) {
   var land = shaped(each("21g000000000g123", "g121000000000g13", "1g3g0000000000g2"))
-  var water = Runoff.dry(), model = Model.dry()
+  var water = Runoff.dry(), model = Model {}
   for step in steps {
     match step {
       :work(near, work) => land.work_on(near.floor_mod(16), work)

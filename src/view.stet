@@ -38,7 +38,7 @@ pub fn show(edit app: App, support: ColorSupport) {
 
 fn show_game(app: App, columns: Size, rows: Size, support: ColorSupport) {
   status_line(app)
-  ui.canvas((edit frame) => picture.draw(edit frame, app.sky, app.ground, support))
+  ui.canvas((edit frame) => picture.draw(edit frame, app.sky, app.ground, app.runoff, support))
   ui.canvas(
     height: :fixed(1),
     (edit frame) => strip.draw_plots(edit frame, app.ground, app.water(), app.cursor),

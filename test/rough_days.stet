@@ -7,6 +7,7 @@ import /src/climate { Climate }
 import /src/grid
 import /src/ground { Ground, Plot, Work }
 import /src/picture
+import /src/runoff { Runoff }
 import /src/sky { Sky }
 import /src/sun
 import ./helpers { ground_of, verify }
@@ -57,7 +58,7 @@ fn step_and_check(edit today: Sky, land: Ground) {
   if today.time % sun.steps_per_hour == 0 {
     for support in ColorSupport.all {
       var frame = Frame.new((80, 19))
-      picture.draw(edit frame, today, land, support)
+      picture.draw(edit frame, today, land, Runoff.dry(), support)
     }
   }
 }
