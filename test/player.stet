@@ -1,10 +1,13 @@
-// Plays the game through the real view, in a window of 80 by 24, and reads the screen.
+// Plays the game through the real view, in a window that starts at 80 by 24, and reads the screen.
 import colors { ColorSupport }
 import extra/term_ui as ui
 import /src/app { App }
 import /src/ground
 import /src/view
 import ./helpers { verify }
+
+pub const up = "\x1b[A"
+pub const down = "\x1b[B"
 
 // How the line below the gauges starts while the lid holds.
 pub const shade = "The warm lid is holding, and puffs only shade the ground. Heat saved: "
@@ -17,16 +20,35 @@ pub type Player {
   pub readonly game: App,
   session: ui.Session,
   support: ColorSupport,
+  width: Int = 80,
   pub readonly screen: Text = "",
 }
 
-// Starts a game, and presses one of these keys on each plot, from plot 1. Gardens ignore theirs.
+// Starts a game, and lays these covers.
 pub fn Player.new(seed: Int, covers: Str, support: ColorSupport = :true_color) -> Player {
   var player = Player { game: App.new(seed), session: ui.Session.new((80, 24)), support }
-  var keys = "\x1b[D".repeat(player.game.cursor)
-  for cover in covers.chars { keys.add("{cover}\x1b[C") }
-  player.press(keys)
+  player.lay(covers)
   player
+}
+
+// Presses one of these keys on each plot, from plot 1. Gardens ignore theirs.
+pub fn Player.lay(edit self, covers: Str) {
+  var keys = "\x1b[D".repeat(@game.cursor)
+  for cover in covers.chars { keys.add("{cover}\x1b[C") }
+  @press(keys)
+}
+
+// Presses these keys on each of these plots, which are numbered as on the screen.
+pub fn Player.work_on(edit self, plots: [Int], keys: Str) {
+  for plot in plots {
+    @press("\x1b[C".repeat((plot - 1 - @game.cursor).floor_mod(ground.plot_count)) + keys)
+  }
+}
+
+pub fn Player.change_terminal(edit self, size: (Int, Int), support: ColorSupport) {
+  @session.resize(size)
+  (@width, @support) = (size.0, support)
+  @press("")
 }
 
 pub fn Player.press(edit self, keys: Str) {
@@ -73,19 +95,58 @@ pub fn Player.verify_line(self, clock: Str, line: Str) {
   )
 }
 
+pub fn Player.verify_dusk(self, gauges: [Int], runoff: Str, score: Str) {
+  verify(@screen.contains("20:00 dusk"), "it's dusk")
+  verify(@gauges() == gauges, "the gauges are {gauges}, since they're {@gauges()}")
+  verify(@runoff() == runoff, "the runoff is `{runoff}`, since it's `{@runoff()}`")
+  verify(@screen.contains("Gardens {score}"), "the score is {score}")
+}
+
+pub fn Player.has_marks(self) -> Bool { @screen.contains("<") or @screen.contains(">") }
+
 fn Player.clock(self) -> Text { @screen.words().get(2) else panic("there's no clock") }
 
 pub fn Player.gauges(self) -> List<Int> {
-  counts = @row_from_bottom(2).words().filter_map(word => word.to_int())
-  verify(counts.size == ground.plot_count, "the gauges are on one row")
+  rows = @screen.lines().filter(row => has_numbers(row) and not row.contains("+"))
+  verify(@width < 80 or rows.size == 1, "the gauges are on one row")
+  counts = @numbers_in(rows).map(((_, word)) => word.to_int() else panic("a gauge is a number"))
+  verify(counts.size == ground.plot_count, "every gauge is shown")
   counts
+}
+
+pub fn Player.drops_on(self, plots: [Int]) -> Int { plots.sum(plot => @gauges()[plot - 1]) }
+
+// Returns each + number after the plot that it's below, as in "4:+232 6:+153".
+pub fn Player.runoff(self) -> Text {
+  rows = @screen.lines().filter(row => row.contains("+"))
+  @numbers_in(rows).map(((plot, word)) => "{plot}:{word}").join(" ")
+}
+
+fn has_numbers(row: Str) -> Bool {
+  not row.is_blank() and row.bytes.all(byte => byte is '0'..='9' | '+' | ' ')
+}
+
+// Returns the words in these rows from west to east, each with the plot that its middle is below.
+fn Player.numbers_in(self, rows: [Str]) -> List<(Int, Text)> {
+  var numbers = List<(Int, Text)>()
+  for row in rows {
+    var column = 0
+    for word in row.split(' ') {
+      plot = 1 + (2 * column + word.size) * ground.plot_count / (2 * @width)
+      if not word.is_empty() { numbers.push((plot, "{word}")) }
+      column += word.size + 1
+    }
+  }
+
+  numbers.sorted()
 }
 
 pub fn Player.is_dry(self) -> Bool { @gauges().all(drops => drops == 0) }
 
-// Returns the line below the gauges.
-pub fn Player.line(self) -> Text { @row_from_bottom(1) }
-
-fn Player.row_from_bottom(self, index: Size) -> Text {
-  @screen.lines().reversed()[index].trim_end()
+// Returns the line below the gauges, however it's wrapped.
+pub fn Player.line(self) -> Text {
+  rows = @screen.lines()
+  numbers = rows.find_last_where(row => has_numbers(row)) else panic("there are no gauges")
+  keys = rows.find_last_where(row => row.starts_with("←→")) else panic("there are no keys")
+  rows[numbers + 1..keys].map(row => row.trim_end()).join(" ")
 }
