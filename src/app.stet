@@ -26,6 +26,18 @@ pub type App {
   claim every method except [retry_day] {
     if @day.number == old @day.number { (old @sky.rain.landed).is_prefix_of(@sky.rain.landed) }
   }
+  // Each drop that a gauge has counted has run off or stayed, just once.
+  claim every plot in 0..plot_count { @runoff.trips_from(plot) == @sky.rain.gauges[plot] }
+  // Until the next dawn, water that has landed is never moved, and no garden loses its drink.
+  claim every method except [retry_day] {
+    if @day.number == old @day.number {
+      (old @runoff.trips).is_prefix_of(@runoff.trips)
+        and (every plot in 0..plot_count {
+          @sky.rain.gauges[plot] >= (old @sky).rain.gauges[plot]
+            and @runoff.drops[plot] >= (old @runoff).drops[plot]
+        })
+    }
+  }
   // The only ways out of a day are to ask for the next one, and to answer the question.
   claim every method except [ask_for_next_day, answer, next_day] { @day == old @day }
 
@@ -35,6 +47,8 @@ pub fn App.new(seed: Int) -> App {
   first.plant(edit land)
   App { seed, day: first, sky: Sky.at_dawn(first.climate, first.seed), ground: land }
 }
+
+spec fn App.water_in(self, plot: PlotIndex) -> Int { @sky.rain.gauges[plot] + @runoff.drops[plot] }
 
 pub fn App.move_left(edit self) { @cursor = (@cursor - 1).floor_mod(plot_count) }
 
@@ -51,6 +65,10 @@ pub fn App.tick(edit self) {
   claim if not (old self).is_running() { identical(self, old self) }
   claim if old @is_asking_to_leave { identical(self, old self) }
 
+  // Each drop runs off over the ground as it is when it lands.
+  claim @ground == old @ground
+  claim every trip in @runoff.trips[(old @runoff.trips).size..] { trip.land == @ground }
+
   steps = if @is_fast { fast_steps_per_beat } else { 1 }
   for _ in 0..steps {
     if @is_running() {
@@ -66,6 +84,7 @@ pub fn App.tick(edit self) {
 pub fn App.retry_day(edit self) {
   // Nothing of the last try is left to change how this one goes.
   claim identical(@sky, Sky.at_dawn(@day.climate, @day.seed)) and @diary == Diary {}
+  claim @runoff.trips.is_empty()
   claim @seed == old @seed and @day == old @day and @ground == old @ground
 
   @sky = Sky.at_dawn(@day.climate, @day.seed)
@@ -82,9 +101,7 @@ pub spec fn App.with_question(self, is_open: Bool) -> App {
 // No key goes back to an earlier day, so this only opens a question unless the day is over and won.
 pub fn App.ask_for_next_day(edit self) {
   spec is_won = (old @sky).time == sun.dusk
-    and (every plot in (old @day).gardens {
-      (old @sky).rain.gauges[plot] + (old @runoff).drops[plot] >= day.drink
-    })
+    and (every plot in (old @day).gardens { (old self).water_in(plot) >= day.drink })
 
   claim if is_won {
     @day.number == old @day.number + 1 and @is_asking_to_leave == old @is_asking_to_leave
@@ -117,6 +134,7 @@ fn App.next_day(edit self) {
   // How the earlier days went makes no difference to the new one's gardens or its dawn.
   claim @seed == old @seed and @day == Day.of(@seed, old @day.number + 1)
   claim identical(@sky, Sky.at_dawn(@day.climate, @day.seed)) and @diary == Diary {}
+  claim @runoff.trips.is_empty()
 
   @day = Day.of(@seed, @day.number + 1)
   @day.plant(edit @ground)
@@ -125,9 +143,15 @@ fn App.next_day(edit self) {
 
 // Returns each plot's gauge and runoff together, which is what counts toward a garden's drink.
 pub fn App.water(self) -> [Size; plot_count] {
+  claim every plot in 0..plot_count { result[plot] == @water_in(plot) }
+
   var water = @sky.rain.gauges
   for plot, drops in @runoff.drops { water[plot] += drops }
   water
 }
 
-pub fn App.gardens_watered(self) -> Size { @day.gardens_watered(@water()) }
+pub fn App.gardens_watered(self) -> Size {
+  claim result == @day.gardens.count(plot => @water_in(plot) >= 60)
+
+  @day.gardens_watered(@water())
+}

@@ -76,5 +76,5 @@ test "each dawn clears the runoff and the turns" {
   var app = drenched("000g1gg", [0, 0, 0, 0, 3])
   expect app.runoff.drops[..7] == [0, 0, 0, 2, 0, 1, 0]
   if each(true, false) { app.retry_day() } else { app.next_day() }
-  expect app.runoff == Runoff.dry()
+  expect runoff.is_as_at_dawn(app.runoff)
 }

@@ -21,8 +21,9 @@ pub table Cover | title: Str   | absorbs: F64 | wetness: F64 | delay: F64 {
   garden        | "garden"     | 0.25         | 0.27         | 120.0
 }
 
-// Water doesn't stay on a hill.
-pub data Plot { cover: Cover = :meadow, height: Height = 0 } where cover != :pond or height == 0
+// Water doesn't stay on a hill, and it never runs out of a garden.
+pub data Plot { cover: Cover = :meadow, height: Height = 0 }
+  where cover is :meadow | :field or height == 0
 
 // What the player can do to a plot.
 pub type Work = sow_meadow | plow_field | dig_pond | raise | lower

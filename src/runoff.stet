@@ -5,6 +5,38 @@ import ./sun { Time }
 // A slope is still seen to be wet for this many steps after a drop has run down it.
 const steps_to_dry = sun.steps_per_hour / 12
 
+// One drop's way from the plot where it landed to the one where it stopped, over this ground.
+pub spec data Trip { start: Int, end: Int, land: Ground }
+
+spec fn height(land: Ground, plot: Int) -> Int { land.plots[plot.floor_mod(plot_count)].height }
+
+spec fn is_peak(land: Ground, plot: Int) -> Bool {
+  height(land, plot - 1) < height(land, plot) and height(land, plot + 1) < height(land, plot)
+}
+
+// Returns where a drop stops, if it goes on this way while the next plot is lower still.
+spec fn foot(land: Ground, plot: Int, step: Int) -> Int {
+  decreases height(land, plot)
+
+  next = (plot + step).floor_mod(plot_count)
+  if height(land, next) < height(land, plot) { foot(land, next, step) } else { plot }
+}
+
+// Returns whether the next drop to land on this peak goes west.
+spec fn is_wests_turn(earlier: [Trip], plot: Int) -> Bool {
+  earlier.count(trip => trip.start == plot and is_peak(trip.land, plot)) % 2 == 0
+}
+
+spec fn destination(earlier: [Trip], land: Ground, plot: Int) -> Int {
+  goes_west = if is_peak(land, plot) {
+    is_wests_turn(earlier, plot)
+  } else {
+    height(land, plot - 1) < height(land, plot)
+  }
+
+  foot(land, plot, if goes_west { -1 } else { 1 })
+}
+
 pub type Runoff {
   // The drops that have run into each garden today.
   pub readonly drops: [Size; plot_count] = [0; plot_count],
@@ -12,9 +44,26 @@ pub type Runoff {
   turns: [Side; plot_count] = [Side.west; plot_count],
   // When a drop last ran off each side of each plot. This is only for show.
   last_runs: Map<(PlotIndex, Side), Time> = Map(),
+  // A trip for each drop that has landed today, even if it stayed. Only proofs keep this.
+  pub readonly trips: ProofOnly<List<Trip>> = proof_only([]),
+}
+  // A garden's runoff is exactly the drops that landed elsewhere and stopped in it.
+  claim every plot in 0..plot_count {
+    @drops[plot] == @trips.count(trip => {
+      trip.start != plot and trip.end == plot and trip.land.plots[plot].cover is :garden
+    })
+  }
+  // Every drop stopped where the ground and its plot's turn sent it.
+  claim every at, trip in @trips { trip.end == destination(@trips[..at], trip.land, trip.start) }
+  claim every plot in 0..plot_count { (@turns[plot] is :west) == is_wests_turn(@trips, plot) }
+
+pub fn Runoff.dry() -> Runoff {
+  claim result.trips.is_empty() and result.drops.all(drops => drops == 0)
+
+  Runoff {}
 }
 
-pub fn Runoff.dry() -> Runoff { Runoff {} }
+pub spec fn Runoff.trips_from(self, plot: Int) -> Int { @trips.count(trip => trip.start == plot) }
 
 // Runs off every drop that the gauges have gained.
 pub fn Runoff.drain(
@@ -24,29 +73,54 @@ pub fn Runoff.drain(
   land: Ground,
   time: Time,
 ) {
+  proved require every plot in 0..plot_count { before[plot] <= after[plot] }
+
+  claim every plot in 0..plot_count {
+    @trips_from(plot) == (old self).trips_from(plot) + after[plot] - before[plot]
+  }
+
+  claim (old @trips).is_prefix_of(@trips)
+  claim every trip in @trips[(old @trips).size..] { trip.land == land }
+  claim every plot in 0..plot_count { @drops[plot] >= (old @drops)[plot] }
+
   for plot in 0..plot_count {
     for _ in before[plot]..after[plot] { @follow_drop(plot, land, time) }
   }
 }
 
 fn Runoff.follow_drop(edit self, start: PlotIndex, land: Ground, time: Time) {
-  side = @choose_side(start, land) else return
+  claim terminates
+  claim @trips == old @trips + [Trip { start, end: destination(old @trips, land, start), land }]
+
+  // No drop waters two gardens, or one twice. One that lands in a garden is already in its gauge.
+  claim every plot in 0..plot_count { @drops[plot] >= (old @drops)[plot] }
+  claim @drops.sum() <= (old @drops).sum() + 1
+  claim if land.plots[start].cover is :garden { @drops == old @drops }
+
   var plot = start
-  while land.drains(plot, side) {
-    @last_runs[(plot, side)] = time
-    plot = ground.neighbor(plot, side)
+  if choose_side(start, land, edit @turns[start]) is some(side) {
+    while land.drains(plot, side) {
+      invariant foot(land, plot, side.step) == foot(land, start, side.step)
+      invariant plot == start or height(land, plot) < height(land, start)
+      decreases land.plots[plot].height
+
+      @last_runs[(plot, side)] = time
+      plot = ground.neighbor(plot, side)
+    }
+
+    if land.plots[plot].cover is :garden { @drops[plot] += 1 }
   }
 
-  if land.plots[plot].cover is :garden { @drops[plot] += 1 }
+  @trips = proof_only(@trips + [Trip { start, end: plot, land }])
 }
 
 // Returns the way that a drop leaves the plot where it landed, or none if it stays.
-fn Runoff.choose_side(edit self, plot: PlotIndex, land: Ground) -> Side? {
+fn choose_side(plot: PlotIndex, land: Ground, edit turn: Side) -> Side? {
   match (land.drains(plot, :west), land.drains(plot, :east)) {
     (false, false) => none
     (true, false) => :west
     (false, true) => :east
-    (true, true) => replace(edit @turns[plot], if @turns[plot] is :west { :east } else { :west })
+    (true, true) => replace(edit turn, if turn is :west { :east } else { :west })
   }
 }
 

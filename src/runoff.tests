@@ -27,6 +27,10 @@ pub fn of_shower(plot: PlotIndex, count: Size, land: Ground, time: Time = 0) -> 
   water
 }
 
+pub fn is_as_at_dawn(water: Runoff) -> Bool {
+  water.drops.sum() == 0 and water.turns.all(side => side is :west) and water.last_runs.is_empty()
+}
+
 // Returns each garden's runoff, from west to east, after 7 drops land on this plot.
 fn after_shower(shape: Str, plot: PlotIndex) -> List<Size> {
   water = of_shower(plot, 7, shaped(shape))
