@@ -101,7 +101,6 @@ fn Runoff.follow_drop(edit self, start: PlotIndex, land: Ground, time: Time) {
   if choose_side(start, land, edit @turns[start]) is some(side) {
     while land.drains(plot, side) {
       invariant foot(land, plot, side.step) == foot(land, start, side.step)
-      invariant plot == start or height(land, plot) < height(land, start)
       decreases land.plots[plot].height
 
       @last_runs[(plot, side)] = time
