@@ -21,9 +21,19 @@ It looks best in a terminal with 24-bit color, of 80 by 24 or more. It also draw
 
 For a first storm, start with `--seed 1`. Put a field on each side of every garden, make all the other plots ponds, and press Space. The number below each plot is its rain gauge.
 
+## Runoff
+Rain that lands on a hill is counted by that hill's gauge, and then runs downhill at once. It goes to a lower neighbor, keeps on that way while the next plot is lower still, and never crosses level ground. If both neighbors are lower, the drops take turns, west first. Plots 16 and 1 are neighbors.
+
+A drop that runs into a garden is that garden's runoff, and any other soaks away. Runoff shows below the garden's gauge, as `+153`, and the garden has had a drink once the two come to 60.
+
+In the row of plots, `<` marks a plot that drains west, and `>` one that drains east. The cursor covers those marks, so the top line has them after the plot's name. In the picture, `≈•≈` is water trickling down a slope.
+
+To win by runoff, start with `--seed 1`. Put fields on plots 3, 5 and 8, raise each of them once, and make all the other plots ponds. No rain falls on the garden in plot 6, but `+153` runs into it.
+
 ## What's proved
 - **Cloud.** After every step, a cell has cloud only if it holds more water than its temperature allows, and the cloud is just that excess. Warmer air never allows less. The scene that the picture is painted from has each cell's own cloud and rain. The amount that air allows, and painting that scene, are only tested.
 - **Gauges.** Each gauge holds exactly the number of drops that have landed in its plot. No drop starts inside a hill. A drop is counted only when it meets the ground, it leaves the sky then, and no step leaves one in the earth. The gauges are empty at dawn, and neither a step nor any work on the ground takes a drop out of one. The path that a drop falls along, the shape of the hills, and that the screen shows each count in full, are only tested.
+- **Runoff.** Each drop that a gauge counts runs off or stays just once, over the ground as it is in that step, by the rules above. A garden's runoff is exactly the drops that landed elsewhere today and stopped in it, so no drop waters two gardens, or one twice. Each dawn clears the runoff and the turns. Until then no gauge and no runoff ever goes down, whatever is done to the ground. The score counts the day's gardens whose gauge and runoff come to 60, so a garden keeps its drink. Drawing the score, the flowers, the marks, the `+` numbers and the trickles is only tested.
 - **Rising and sinking.** The push between neighboring air is toward lifting the lighter side, and is zero if they match. Making a whole row lighter by the same amount changes no push. Warming air never makes it heavier. Each cell is weighed down by just the rain that's in it, at a quarter to a third of a degree for each gram, and each step hands that lightness to the wind. What vapor and cloud do to lightness, and the wind that the pushes make, are only tested.
 - **Water.** A step neither makes nor loses water, counting the air, the falling drops and those that have landed, apart from what the ground and the wider sky add and remove by design. How much those two give is only tested. Each new drop starts in a cloudy cell, and holds just the water that its cloud gave up. The wind also neither makes nor loses heat.
 - **A new dawn.** Trying a day again starts from that day's untouched sky, with the same ground. The next day's gardens and sky depend only on the seed and its number. The compiler also checks that the weather draws on no luck but the seed, and reads no clock. Planting those gardens, that both speeds give the same day, and that `--seed` is used, are only tested.
@@ -31,11 +41,12 @@ For a first storm, start with `--seed 1`. Put a field on each side of every gard
 - **The line below the gauges.** It never says that puffs only shade the ground while a gauge holds a drop. It tells of a shower exactly when a gauge holds one, the day is under way, and no breakthrough or outflow has been noticed. Noticing those, drawing the line, and its other words and numbers are only tested.
 
 ## What's only tested
-- **The ground decides the weather.** Whole days are run, on a few seeds, to check that the lid stops the puffs over a meadow, that prepared ground grows a tower after noon with cold outflow and then another tower, and that the first day above is won. It isn't promised that every later day can be won, and a hard one can be left for the next.
+- **The ground decides the weather.** Whole days are run, on a few seeds, to check that the lid stops the puffs over a meadow, that prepared ground grows a tower after noon with cold outflow and then another tower, and that the first day is won on both of the layouts above. It isn't promised that every later day can be won, and a hard one can be left for the next.
 - **The outflow starts other storms.** On one layout and three seeds, each day is run twice from its first tower. A storm starts far away when the rain chills the air below the lid, and none does when it doesn't. On other ground, a second storm may start with no help from the outflow.
 - **Wild ground doesn't break the sky.** Six rough days are run, some with all of the ground remade every few steps. The heat, the water and the wind stay within earthly limits, and the picture can be drawn. Arithmetic that could overflow is checked as the game runs.
 - **What a hill buries has no effect.** On random ground, skies that differ only inside the hills get the same weather and the same screen. The heat saved, the outflow and the warmth in the picture go by the open air alone.
 - **The picture.** The lid and the ground are drawn at every height from 3 rows to 70. Staged clouds and drops are drawn for every kind of terminal, and have to show where they are and nowhere else. Every screen of one stormy day, with no colors, is compared with its sky.
 - **The same day again.** A stormy day with work partway through gives the same gauges at both speeds, and the first day's gauges at dusk are checked to the drop.
+- **Runoff on the screen.** Days on hills, steps, terraces and flat ground are played through the screen, and their gauges and runoff are checked to the drop, which also shows that runoff changes no weather. One is played at both speeds, and at 48 by 12 with no colors. Staged deluges have to leave every number, the lid and the ground in view.
 - **The question.** It's read in windows from 48 by 12 up, and outlasts one that's too small. Random bursts of keys are compared with a model, and a storm that's interrupted by two questions brings the same gauges at dusk.
 - **The line below the gauges** is compared with them on every screen of the days that are played through the screen.

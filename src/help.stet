@@ -24,6 +24,10 @@ pub fn show() -> Bool {
         + "through. Each garden (iii) wants {day.drink} drops by dusk, and the number below each "
         + "plot is its rain gauge."
     )
+    ui.text(
+      "Rain runs down hills, the way that the marks < and > point. What runs into a garden is its "
+        + "runoff, which shows below its gauge, as +153, and counts toward its {day.drink} drops."
+    )
     ui.column(() => for (key, meaning) in keys { ui.text("{key.pad_end(8)}{meaning}") })
     ui.text("Press ? or Esc to go back.")
     if ui.is_pressed(:char('?')) or ui.is_pressed(:escape) { is_closed = true }

@@ -262,6 +262,11 @@ test "the help says when n asks, and still fits in 80 by 24" {
   expect words.ends_with("Press ? or Esc to go back.")
 }
 
+test "the help explains runoff, the marks and the + number" {
+  words = boxed(screen_after("?"))
+  expect ["runoff", "< and >", "+153"].all(topic => words.contains(topic))
+}
+
 test "n and y do nothing while the help is open" {
   expect screen_after("?ny") == screen_after("?")
   expect screen_after("?ny?") == screen_after("")
