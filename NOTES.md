@@ -38,7 +38,7 @@ None.
 - The outer gardens are 3 plots apart on day 1, and one more each day up to 8. After day 1, the lid may be up to half a degree warmer.
 - From the day's first drop in any gauge, garden or not, the line below the gauges says that the lid is holding but a shower has reached the ground. That stays until a cloud breaks through or dusk comes, and a new dawn forgets it. The line fits in 80 columns.
 - "Heat saved" is the average gain of the open air below the lid since dawn, counting the heat that its vapor would give back.
-- Gauges that don't fit side by side take extra lines, and so do the `+` numbers, which go below all the gauges. With no runoff, no line is set aside for them. If the numbers would squeeze the lid or the ground out of view, the line of keys is shortened.
+- Gauges that don't fit side by side take extra lines, and so do the `+` numbers, which go below all the gauges. With no runoff, no line is set aside for them. If the numbers would squeeze the lid or the ground out of view, the line of keys is shortened to one row, or left out if even that is too much.
 - If the top line is too narrow, it cuts the plot's name short and keeps its `<` and `>`.
 - Water trickles along each slope that a drop has run down in the last 5 minutes of the day, whether or not it reached a garden. It stands still while the weather does, and is gone at dusk or once the slope is leveled.
 - The weather waits while the help or the question is open, or the window is smaller than 48 by 12. In such a window only quitting works, and an open question is still there when it's large enough again.
