@@ -1,7 +1,7 @@
 # Notes
 
 ## Open questions
-None.
+- Should the puffs get their five seconds even after rain has landed? Their words say that they "only shade the ground", which rule 7 forbids once a gauge shows a drop. For now rule 7 wins, so an early first drop cuts the puffs short, or drops them if they're still waiting. Giving them the full time would take other words, or a looser rule 7.
 
 ## Rules that must always hold
 1. Air rises or sinks only by comparison with the air around it. Lighter air goes up, heavier air goes down, and air that matches its neighbors stays put, however hot they all are.
@@ -17,6 +17,8 @@ None.
 11. A garden's runoff is exactly the drops that landed elsewhere today and ran downhill into it. No drop waters two gardens, or one twice.
 12. A garden that has had a drink keeps it until the next dawn, whatever I do to the ground.
 13. Runoff changes no weather.
+14. The outflow is never told before its breakthrough has been.
+15. Only the line below the gauges waits for me to read it. The sky, the gauges, the runoff and the score never do, and the news has no effect on how a day ends.
 
 ## Other rules
 - The ground is 16 plots, each has a gauge, and a gauge's column is its plot's whole width.
@@ -36,7 +38,12 @@ None.
 - Keys count in the order typed, however quickly they come. That includes a key right after Esc. A terminal sends Alt and a key in the same way, so that counts as Esc and then the key.
 - The next day keeps the ground, except that new gardens replace their plots and old ones become meadow.
 - The outer gardens are 3 plots apart on day 1, and one more each day up to 8. After day 1, the lid may be up to half a degree warmer.
-- From the day's first drop in any gauge, garden or not, the line below the gauges says that the lid is holding but a shower has reached the ground. That stays until a cloud breaks through or dusk comes, and a new dawn forgets it. The line fits in 80 columns.
+- While a day is under way, the line below the gauges tells up to five pieces of news: the sunshine from the first step, the puffs from the first cloud, the shower from the first drop in any gauge, garden or not, the breakthrough and the outflow. The puffs and the shower are news only if they come at an earlier step than the breakthrough. Each fits in 80 columns.
+- A piece stays for at least five seconds from when it's first on the screen, counted only while the weather runs. That's 25 minutes of the day at the slow speed or 125 at the fast, and a mix adds up. If the terminal can't keep up, the news slows down with the weather.
+- News that comes meanwhile waits its turn, in the order that it happened, and a breakthrough goes before an outflow of the same step. With nothing waiting the last piece stays, and once it has had its five seconds the next shows as soon as it happens.
+- The puffs are the one exception, because of rule 7. At the first drop in any gauge they give way at once to the next piece, or are never told if they were still waiting.
+- A time in the news is when the thing happened, however late it's told. "Heat saved" keeps up with the sky, and a change in it isn't a new piece.
+- Dusk's line and dawn's line show at once, and whatever was waiting is dropped. A retry or a new day starts the news afresh.
 - "Heat saved" is the average gain of the open air below the lid since dawn, counting the heat that its vapor would give back.
 - Gauges that don't fit side by side take extra lines, and so do the `+` numbers, which go below all the gauges. With no runoff, no line is set aside for them. If the numbers would squeeze the lid or the ground out of view, the line of keys is shortened to one row, or left out if even that is too much.
 - If the top line is too narrow, it cuts the plot's name short and keeps its `<` and `>`.
