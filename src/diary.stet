@@ -13,9 +13,19 @@ const free_row = climate.lid_top + 8
 // Outflow is at least this much colder than the open air in its row.
 const outflow_chill = 2 * air.degree
 
-pub data Diary { first_cloud: Time? = none, breakthrough: Time? = none, outflow: Time? = none }
+pub data Diary {
+  first_cloud: Time? = none,
+  first_drop: Time? = none,
+  breakthrough: Time? = none,
+  outflow: Time? = none,
+}
 
 pub fn Diary.observe(edit self, weather: Sky, land: Ground) {
+  // A drop can land after its cloud has gone.
+  if @first_drop is none and weather.rain.gauges.any(drops => drops > 0) {
+    @first_drop = weather.time
+  }
+
   top = weather.cloud_top() else return
   if @first_cloud is none { @first_cloud = weather.time }
   if @breakthrough is none and top >= free_row { @breakthrough = weather.time }

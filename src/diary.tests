@@ -16,6 +16,17 @@ test "a clear sky has no milestones" {
   expect notes == Diary {}
 }
 
+test "the first drop in a gauge is noted when it lands, even under a clear sky" {
+  drops = [1, 3].map(height => Drop { x: 0, y: height * rain.fine / 4, water: air.gram })
+  var weather = sky.staged(Climate {}.dawn_air(), drops), notes = Diary {}
+  for _ in 0..5 {
+    weather.step(Ground {})
+    notes.observe(weather, Ground {})
+  }
+
+  expect weather.rain.gauges.sum() == 2 and notes == Diary { first_drop: 2 }
+}
+
 test "the verdict says what went wrong, on one line of 80 columns" {
   stormy = Diary { breakthrough: 1680 }
   verdicts = [
