@@ -2,10 +2,12 @@
 import ./day { Day }
 import ./diary { Diary }
 import ./ground { Ground, PlotIndex, Work, plot_count }
+import ./news { News }
 import ./runoff { Runoff }
 import ./sky { Sky }
 import ./sun
 
+pub const beat = 50ms
 const fast_steps_per_beat = 5
 
 pub type App {
@@ -15,6 +17,7 @@ pub type App {
   pub readonly ground: Ground,
   pub readonly runoff: Runoff = Runoff.dry(),
   pub readonly diary: Diary = Diary {},
+  pub readonly news: News = News {},
   pub cursor: PlotIndex = 7,
   // Each day waits at dawn, so that the player can arrange the ground.
   pub is_paused: Bool = true,
@@ -69,15 +72,22 @@ pub fn App.tick(edit self) {
   claim @ground == old @ground
   claim every trip in @runoff.trips[(old @runoff.trips).size..] { trip.land == @ground }
 
+  if not @is_running() { return }
+
+  // Dawn's line is still up during the day's first beat.
+  news_shown_for = if @sky.time == 0 { 0s } else { beat }
   steps = if @is_fast { fast_steps_per_beat } else { 1 }
   for _ in 0..steps {
-    if @is_running() {
+    if not @sky.is_dusk() {
       gauges = @sky.rain.gauges
       @sky.step(@ground)
       @runoff.drain(gauges, @sky.rain.gauges, @ground, @sky.time)
       @diary.observe(@sky, @ground)
     }
   }
+
+  // The screen is drawn once for each beat, so the news goes by beats and not by steps.
+  @news.advance(news_shown_for, @diary)
 }
 
 // Goes back to this day's dawn, with the ground as it is now.
@@ -90,6 +100,7 @@ pub fn App.retry_day(edit self) {
   @sky = Sky.at_dawn(@day.climate, @day.seed)
   @runoff = Runoff.dry()
   @diary = Diary {}
+  @news = News {}
   @is_paused = true
 }
 

@@ -78,3 +78,26 @@ test "each dawn clears the runoff and the turns" {
   if each(true, false) { app.retry_day() } else { app.next_day() }
   expect runoff.is_as_at_dawn(app.runoff)
 }
+
+test "each piece of news is up for a hundred beats, at either speed" {
+  diary = Diary { first_cloud: 0, breakthrough: 1 }
+  var app = staged(Sky.at_dawn(Climate {}, 1), Ground {}, diary)
+  app.is_fast = each(false, true)
+  for piece in [news.Piece.sunshine, :puffs] {
+    for _ in 0..100 {
+      app.run(1)
+      expect app.news.piece == piece
+    }
+  }
+
+  app.run(1)
+  expect app.news.piece == :breakthrough
+}
+
+test "each dawn starts the news afresh" {
+  var app = drenched("000g0gg", [1])
+  app.run(110)
+  expect app.news == News { piece: :shower, shown_for: 500ms }
+  if each(true, false) { app.retry_day() } else { app.next_day() }
+  expect app.news == News {} and app.diary == Diary {}
+}

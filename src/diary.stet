@@ -1,4 +1,4 @@
-// Notes the day's milestones as they happen, and says how the day is going.
+// Notes the day's milestones as they happen, and says at dusk how the day went.
 import ./air
 import ./climate
 import ./day
@@ -41,31 +41,6 @@ fn is_in_outflow(drop: Drop, weather: Sky, land: Ground) -> Bool {
   usual = ground.open_mean(land.terrain(), drop.row(), cell => weather.air.heat[cell])
     else panic("the drop is in open air")
   weather.air.heat[drop.cell()] <= usual - outflow_chill
-}
-
-// Returns a line about a day that's under way.
-pub fn Diary.news(self, weather: Sky, land: Ground) -> Text {
-  if @outflow is some(time) {
-    return "Cold outflow hit the ground at {sun.clock(time)}. It may lift new towers as it spreads."
-  }
-
-  if @breakthrough is some(time) { return "A cloud broke through the lid at {sun.clock(time)}!" }
-  saved = "Heat saved: {to_degrees(weather.saved_heat(land))}°"
-  if weather.rain.gauges.any(drops => drops > 0) {
-    return "The warm lid is holding, but a shower has reached the ground. {saved}"
-  }
-
-  if @first_cloud is none {
-    return "Sunshine is lifting bubbles of warm, damp air. {saved}"
-  }
-
-  "The warm lid is holding, and puffs only shade the ground. {saved}"
-}
-
-// This rounds to whole tenths first, since a float would print a small loss as -0.0.
-fn to_degrees(heat: Int) -> Text {
-  tenths = (10 * heat + air.degree / 2).floor_div(air.degree)
-  (F64(tenths) / 10.0).to_fixed(1)
 }
 
 // Returns a line about a day that's over, with advice if it went badly.

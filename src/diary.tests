@@ -1,15 +1,6 @@
 import ./climate { Climate }
 import ./grid
 
-fn news_at_dawn(notes: Diary) -> Text { notes.news(Sky.at_dawn(Climate {}, 1), Ground {}) }
-
-test "the news is of the latest milestone" {
-  expect news_at_dawn(Diary {}).ends_with("damp air. Heat saved: 0.0°")
-  expect news_at_dawn(Diary { first_cloud: 5 }).starts_with("The warm lid is holding")
-  expect news_at_dawn(Diary { first_cloud: 5, breakthrough: 1680 }).ends_with("lid at 13:00!")
-  expect news_at_dawn(Diary { first_cloud: 5, breakthrough: 1680, outflow: 1800 }).contains("13:30")
-}
-
 test "a clear sky has no milestones" {
   var notes = Diary {}
   notes.observe(Sky.at_dawn(Climate {}, 1), Ground {})

@@ -2,7 +2,7 @@
 import colors { ColorSupport }
 import extra/term_ui as ui
 import extra/tui { Style }
-import ./app { App }
+import ./app { App, beat }
 import ./day
 import ./help
 import ./picture
@@ -10,7 +10,6 @@ import ./question
 import ./strip
 import ./sun
 
-const beat = 50ms
 const min_rows = 12
 const keys = "←→ move  f field  p pond  m meadow  ↑↓ hill  Space run  s speed  ? help  q quit"
 const short_keys = "←→ move  ↑↓ hill  Space run  ? help  q quit"
@@ -64,21 +63,20 @@ fn keys_that_fit(rows: Size, number_lines: Size) -> Str? {
 // Returns the line below the gauges.
 fn commentary(app: App) -> Text {
   spec has_rained = any drops in app.sky.rain.gauges { drops > 0 }
-  spec is_lid_holding = app.diary.breakthrough is none and app.diary.outflow is none
 
   // It never contradicts the gauges about whether rain has landed.
   claim if result.starts_with("The warm lid is holding, and puffs only shade") { not has_rained }
   claim if result.starts_with("The warm lid is holding, but a shower") { has_rained }
 
-  // It tells of a shower from the first drop in any gauge, until a breakthrough or dusk.
+  // It tells of a shower for as long as that's the news, until dusk.
   claim result.starts_with("The warm lid is holding, but a shower has reached the ground.")
-    == (has_rained and is_lid_holding and 0 < app.sky.time < sun.dusk)
+    == (app.news.piece is :shower and 0 < app.sky.time < sun.dusk)
 
   if app.sky.is_dusk() {
     return app.diary.verdict(app.gardens_watered(), app.sky.rain.gauges.sum())
   }
 
-  if app.sky.time > 0 { return app.diary.news(app.sky, app.ground) }
+  if app.sky.time > 0 { return app.news.piece.line(app.diary, app.sky, app.ground) }
   "Each garden (iii) wants {day.drink} drops. Lay out fields and ponds, then press Space."
 }
 

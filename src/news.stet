@@ -1,0 +1,63 @@
+// Tells the diary's milestones one at a time, slowly enough to be read.
+import ./air
+import ./diary { Diary }
+import ./ground { Ground }
+import ./sky { Sky }
+import ./sun { Time }
+
+const reading_time = 5s
+
+// Those that are news on any one day happen in this order, so the diary serves as their queue.
+pub type Piece = sunshine | puffs | shower | breakthrough | outflow
+
+// The piece that's on the screen while a day is under way.
+pub data News { piece: Piece = :sunshine, shown_for: Duration = 0s }
+
+// Counts this much more time on the screen, and moves on by one piece if the next is due.
+pub fn News.advance(edit self, elapsed: Duration, diary: Diary) {
+  @shown_for += elapsed
+  if @shown_for < reading_time and @piece.is_news(diary) { return }
+  if Piece.all.first_where(piece => Int(piece) > Int(@piece) and piece.is_news(diary))
+      is some(next) {
+    self = News { piece: next }
+  }
+}
+
+fn Piece.is_news(self, diary: Diary) -> Bool {
+  match self {
+    :sunshine => true
+    // Their words would contradict a gauge that shows rain, so they give way even if they're
+    // unread.
+    :puffs => came_while_lid_held(diary.first_cloud, diary) and diary.first_drop is none
+    :shower => came_while_lid_held(diary.first_drop, diary)
+    :breakthrough => diary.breakthrough is not none
+    :outflow => diary.outflow is not none
+  }
+}
+
+fn came_while_lid_held(milestone: Time?, diary: Diary) -> Bool {
+  time = milestone else return false
+  breakthrough = diary.breakthrough else return true
+  time < breakthrough
+}
+
+pub fn Piece.line(self, diary: Diary, weather: Sky, land: Ground) -> Text {
+  saved = "Heat saved: {to_degrees(weather.saved_heat(land))}°"
+  match self {
+    :sunshine => "Sunshine is lifting bubbles of warm, damp air. {saved}"
+    :puffs => "The warm lid is holding, and puffs only shade the ground. {saved}"
+    :shower => "The warm lid is holding, but a shower has reached the ground. {saved}"
+    :breakthrough => "A cloud broke through the lid at {clock_at(diary.breakthrough)}!"
+    :outflow => "Cold outflow hit the ground at {clock_at(diary.outflow)}. It may lift new towers as it spreads."
+  }
+}
+
+fn clock_at(milestone: Time?) -> Text {
+  sun.clock(milestone else panic("nothing is told before it has happened"))
+}
+
+// This rounds to whole tenths first, since a float would print a small loss as -0.0.
+fn to_degrees(heat: Int) -> Text {
+  tenths = (10 * heat + air.degree / 2).floor_div(air.degree)
+  (F64(tenths) / 10.0).to_fixed(1)
+}
