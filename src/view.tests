@@ -381,3 +381,14 @@ test "a cramped window shows every number, the lid and the ground, and then what
     if size.1 == 24 { expect screen.ends_with(keys) }
   }
 }
+
+test "the news gains no time while paused, behind a box or in a window that's too small" {
+  (keys_pressed, size) = each((" ", (80, 24)), ("?", (80, 24)), ("n", (80, 24)), ("", (47, 24)))
+  var player = Player()
+  _ = player.press(" ")
+  player.wait(3)
+  player.session.resize(size)
+  _ = player.press(keys_pressed)
+  player.wait(5)
+  expect player.app.news.shown_for == 100ms
+}

@@ -10,8 +10,15 @@ pub const up = "\x1b[A"
 pub const down = "\x1b[B"
 
 // How the line below the gauges starts while the lid holds.
+pub const sunshine = "Sunshine is lifting bubbles of warm, damp air. Heat saved: "
 pub const shade = "The warm lid is holding, and puffs only shade the ground. Heat saved: "
 pub const shower = "The warm lid is holding, but a shower has reached the ground. Heat saved: "
+
+pub fn breakthrough(clock: Str) -> Text { "A cloud broke through the lid at {clock}!" }
+
+pub fn outflow(clock: Str) -> Text {
+  "Cold outflow hit the ground at {clock}. It may lift new towers as it spreads."
+}
 
 // The ground that README.md suggests for seed 1.
 pub const first_storm = "ppfpfppfpppppppp"
@@ -57,7 +64,9 @@ pub fn Player.press(edit self, keys: Str) {
     .render((edit provider) => with ui.View = edit provider { view.show(edit @game, @support) })
     .text()
 
-  // These hold for every screen of every day that a script plays.
+  if @game.is_showing_help { return }  // It covers the gauges and the line.
+
+  // These hold for all the other screens of every day that a script plays.
   if @is_dry() {
     verify(not @line().contains("shower"), "the line has no shower while every gauge shows 0")
   } else {
@@ -86,6 +95,16 @@ pub fn Player.wait_until(edit self, clock: Str) {
 // Waits for as long as the line has these first words, and the whole of the heat saved.
 pub fn Player.wait_while_it_says(edit self, words: Str) {
   while @line().starts_with(words) and @line().ends_with("°") { @wait() }
+}
+
+// Waits for the line's words to change, and verifies when they did and what they are now.
+pub fn Player.read_next(edit self, clock: Str, words: Str) {
+  before = @words()
+  while @words() == before { @wait() }
+  verify(
+    @clock() == clock and @words() == words,
+    "{clock} brings `{words}`, since {@clock()} brings `{@line()}`",
+  )
 }
 
 pub fn Player.verify_line(self, clock: Str, line: Str) {
@@ -149,4 +168,11 @@ pub fn Player.line(self) -> Text {
   numbers = rows.find_last_where(row => has_numbers(row)) else panic("there are no gauges")
   keys = rows.find_last_where(row => row.starts_with("←→")) else panic("there are no keys")
   rows[numbers + 1..keys].map(row => row.trim_end()).join(" ")
+}
+
+// Returns that line without the amount of heat saved.
+fn Player.words(self) -> Text {
+  line = @line()
+  (start, some(_)) = line.cut_text("Heat saved: ") else return line
+  "{start}Heat saved: "
 }

@@ -1,0 +1,58 @@
+// Plays days whose milestones come close together, and reads each piece of news.
+import ./helpers { verify }
+import ./player { Player, breakthrough, outflow, shade, shower, sunshine, up }
+
+const three_fields = "pppppppfpfppfppp"
+
+fn a_breakthrough_goes_before_its_outflow() {
+  var player = Player(7, three_fields)
+  player.press(" ")
+  player.wait_until("11:00")
+  player.read_next("12:04", shower)
+  player.read_next("12:29", breakthrough("12:27"))
+  player.read_next("12:54", outflow("12:27"))
+}
+
+fn a_drop_just_after_the_breakthrough_is_no_shower() {
+  var player = Player(1, "")
+  player.press("nynyny")
+  player.lay("pppfpfppfppfpppp")
+  player.press(" ")
+  player.wait_until("11:00")
+  player.read_next("12:47", breakthrough("12:47"))
+  while player.is_dry() { player.wait() }
+  player.verify_line("12:53", breakthrough("12:47"))
+  player.read_next("13:12", outflow("13:00"))
+}
+
+fn dusk_drops_what_was_waiting() {
+  var player = Player(3, three_fields)
+  player.work_on([8, 10, 13], up + up)
+  player.press("s ")
+  player.read_next("06:01", sunshine)
+  player.read_next("08:06", shade)
+  player.read_next("16:22", shower)
+  player.read_next("18:27", breakthrough("16:59"))
+  player.read_next(
+    "20:00",
+    "2 of 3 got a drink. Hills can drain rain into gardens. Press r to retry.",
+  )
+  verify(player.game.diary.outflow is not none, "there was an outflow to tell")
+}
+
+// Five seconds would keep them up until 13:36, below gauges that show rain.
+fn the_first_drop_cuts_the_puffs_short() {
+  var player = Player(3, "pppppppppppppppp")
+  player.press("s ")
+  player.read_next("06:01", sunshine)
+  player.read_next("11:31", shade)
+  player.read_next("13:06", shower)
+  player.read_next("15:11", breakthrough("14:12"))
+}
+
+fn main() {
+  a_breakthrough_goes_before_its_outflow()
+  a_drop_just_after_the_breakthrough_is_no_shower()
+  dusk_drops_what_was_waiting()
+  the_first_drop_cuts_the_puffs_short()
+}
