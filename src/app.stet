@@ -43,6 +43,27 @@ pub type App {
   }
   // The only ways out of a day are to ask for the next one, and to answer the question.
   claim every method except [ask_for_next_day, answer, next_day] { @day == old @day }
+  // The diary is up to date with the gauges, and the piece on the screen is news by that diary.
+  claim (@diary.first_drop is not none) == (any drops in @sky.rain.gauges { drops > 0 })
+  claim (@diary.first_cloud else 0) <= @sky.time and (@diary.first_drop else 0) <= @sky.time
+  claim if @diary.outflow is not none { @diary.breakthrough is not none }
+  claim @news.piece.is_news(@diary)
+  // Rain that first lands with the breakthrough, or after it, is no shower.
+  claim if @news.piece is :shower and @diary.breakthrough is some(breakthrough) {
+    @diary.first_drop is some(landing) and landing < breakthrough
+  }
+  // Nothing waits behind a piece that has had its five seconds.
+  claim every piece: news.Piece {
+    if @news.keeps_waiting(piece, @diary) { @news.shown_for < 5s }
+  }
+  // The outflow is never told before its breakthrough has been.
+  claim every method {
+    if @news.piece is :outflow { old @news.piece is :breakthrough | :outflow }
+  }
+  // Only a beat or a new dawn changes the news.
+  claim every method except [tick, retry_day] {
+    if @day.number == old @day.number { @news == old @news }
+  }
 
 pub fn App.new(seed: Int) -> App {
   first = Day.of(seed, 1)
@@ -72,12 +93,31 @@ pub fn App.tick(edit self) {
   claim @ground == old @ground
   claim every trip in @runoff.trips[(old @runoff.trips).size..] { trip.land == @ground }
 
+  // Each piece gets five seconds, unless it's the puffs and a gauge shows rain.
+  claim if @news.piece != old @news.piece {
+    old @news.shown_for + beat >= 5s
+      or (old @news.piece is :puffs and (any drops in @sky.rain.gauges { drops > 0 }))
+  }
+
+  // Those seconds are the beats that the weather has run since the piece came up.
+  claim if @news.piece != old @news.piece {
+    @news.shown_for == 0s
+  } else if (old self).is_running() and old @sky.time > 0 {
+    @news.shown_for == old @news.shown_for + beat
+  } else {
+    @news.shown_for == old @news.shown_for
+  }
+
   if not @is_running() { return }
 
   // Dawn's line is still up during the day's first beat.
   news_shown_for = if @sky.time == 0 { 0s } else { beat }
   steps = if @is_fast { fast_steps_per_beat } else { 1 }
   for _ in 0..steps {
+    invariant (@diary.first_cloud else 0) <= @sky.time and (@diary.first_drop else 0) <= @sky.time
+    invariant @news.piece.is_news(@diary)
+      or (@news.piece is :puffs and @diary.first_drop is not none)
+
     if not @sky.is_dusk() {
       gauges = @sky.rain.gauges
       @sky.step(@ground)
@@ -94,7 +134,7 @@ pub fn App.tick(edit self) {
 pub fn App.retry_day(edit self) {
   // Nothing of the last try is left to change how this one goes.
   claim identical(@sky, Sky.at_dawn(@day.climate, @day.seed)) and @diary == Diary {}
-  claim @runoff.trips.is_empty()
+  claim @runoff.trips.is_empty() and @news == News {}
   claim @seed == old @seed and @day == old @day and @ground == old @ground
 
   @sky = Sky.at_dawn(@day.climate, @day.seed)
@@ -145,7 +185,7 @@ fn App.next_day(edit self) {
   // How the earlier days went makes no difference to the new one's gardens or its dawn.
   claim @seed == old @seed and @day == Day.of(@seed, old @day.number + 1)
   claim identical(@sky, Sky.at_dawn(@day.climate, @day.seed)) and @diary == Diary {}
-  claim @runoff.trips.is_empty()
+  claim @runoff.trips.is_empty() and @news == News {}
 
   @day = Day.of(@seed, @day.number + 1)
   @day.plant(edit @ground)

@@ -21,6 +21,17 @@ pub data Diary {
 }
 
 pub fn Diary.observe(edit self, weather: Sky, land: Ground) {
+  spec has_rained = any drops in weather.rain.gauges { drops > 0 }
+
+  claim (@first_drop is not none) == (old @first_drop is not none or has_rained)
+  claim if @outflow != old @outflow { @breakthrough is not none }
+
+  // A milestone keeps the time when it was first seen.
+  claim is_kept_or_new(old @first_cloud, @first_cloud, weather.time)
+  claim is_kept_or_new(old @first_drop, @first_drop, weather.time)
+  claim is_kept_or_new(old @breakthrough, @breakthrough, weather.time)
+  claim is_kept_or_new(old @outflow, @outflow, weather.time)
+
   // A drop can land after its cloud has gone.
   if @first_drop is none and weather.rain.gauges.any(drops => drops > 0) {
     @first_drop = weather.time
@@ -34,6 +45,10 @@ pub fn Diary.observe(edit self, weather: Sky, land: Ground) {
       and weather.rain.drops.any(drop => is_in_outflow(drop, weather, land)) {
     @outflow = weather.time
   }
+}
+
+spec fn is_kept_or_new(before: Time?, after: Time?, now: Time) -> Bool {
+  after == before or (before is none and after == now)
 }
 
 fn is_in_outflow(drop: Drop, weather: Sky, land: Ground) -> Bool {

@@ -53,3 +53,50 @@ test "the first drop cuts the puffs short, or drops them if they're waiting" {
   expect told_after(puffs, Diary { ..stormy, first_drop: 1700 }) == "breakthrough 1, outflow 6"
   expect told_after(News {}, stormy) == "shower 5, breakthrough 10, outflow 15"
 }
+
+// A short day, so that milestones often tie or come close together.
+const last_step = 24
+type Step = Int where 1 <= it <= last_step
+
+fn by_now(milestone: Step, now: Int) -> Time? {
+  if milestone <= now { milestone } else { none }
+}
+
+// Returns what a line that never waited would tell.
+fn latest_piece(diary: Diary) -> Piece {
+  if diary.outflow is not none { return :outflow }
+  if diary.breakthrough is not none { return :breakthrough }
+  if diary.first_drop is not none { return :shower }
+  if diary.first_cloud is not none { :puffs } else { :sunshine }
+}
+
+test "the news agrees with a queue of the latest pieces" (
+  cloud: Step,
+  drop: Step,
+  tower: Step,
+  chill: Step,
+) {
+  steps_per_second = each(1, 2, 5)
+  var news = News {}, diary = Diary {}, queue: List<Piece> = [:sunshine], seconds = 0
+  for now in 1..=last_step + 20 * steps_per_second {
+    before = latest_piece(diary)
+    diary = Diary {
+      first_cloud: by_now(min(cloud, tower), now),
+      first_drop: by_now(drop, now),
+      breakthrough: by_now(tower, now),
+      outflow: by_now(max(tower, chill), now),
+    }
+
+    if diary.breakthrough == now and diary.outflow == now { queue.push(:breakthrough) }
+    if latest_piece(diary) != before { queue.push(latest_piece(diary)) }
+    if now % steps_per_second != 0 { continue }
+
+    showing = queue[0]
+    seconds += 1
+    if seconds >= 5 and queue.size > 1 { _ = queue.remove(0) }
+    if drop <= now { queue.retain(piece => piece is not :puffs) }
+    if queue[0] != showing { seconds = 0 }
+    news.advance(1s, diary)
+    expect news.piece == queue[0]
+  }
+}

@@ -49,6 +49,8 @@ pub fn Sky.is_dusk(self) -> Bool { @time == sun.dusk }
 pub fn Sky.step(edit self, land: Ground) {
   require not @is_dusk()
 
+  claim @time == old @time + 1
+
   // The wind is stirred once, by how light the air really is.
   claim Wind.step.calls.size == 1
   claim before Wind.step(_, lightness, _) { lightness == (old self).lightness() }

@@ -63,14 +63,23 @@ fn keys_that_fit(rows: Size, number_lines: Size) -> Str? {
 // Returns the line below the gauges.
 fn commentary(app: App) -> Text {
   spec has_rained = any drops in app.sky.rain.gauges { drops > 0 }
+  spec is_under_way = 0 < app.sky.time < sun.dusk
 
   // It never contradicts the gauges about whether rain has landed.
   claim if result.starts_with("The warm lid is holding, and puffs only shade") { not has_rained }
   claim if result.starts_with("The warm lid is holding, but a shower") { has_rained }
 
-  // It tells of a shower for as long as that's the news, until dusk.
+  // While the lid holds, only the sunshine's five seconds can keep a shower untold.
+  claim if is_under_way and has_rained and app.diary.breakthrough is none {
+    result.starts_with("The warm lid is holding, but a shower has reached the ground.")
+      or (app.news.piece is :sunshine and app.news.shown_for < 5s)
+  }
+
+  // It tells of a shower, a breakthrough or outflow just while that's the current piece.
   claim result.starts_with("The warm lid is holding, but a shower has reached the ground.")
-    == (app.news.piece is :shower and 0 < app.sky.time < sun.dusk)
+    == (is_under_way and app.news.piece is :shower)
+  claim result.starts_with("A cloud broke") == (is_under_way and app.news.piece is :breakthrough)
+  claim result.starts_with("Cold outflow") == (is_under_way and app.news.piece is :outflow)
 
   if app.sky.is_dusk() {
     return app.diary.verdict(app.gardens_watered(), app.sky.rain.gauges.sum())
