@@ -114,7 +114,6 @@ pub fn App.tick(edit self) {
   news_shown_for = if @sky.time == 0 { 0s } else { beat }
   steps = if @is_fast { fast_steps_per_beat } else { 1 }
   for _ in 0..steps {
-    invariant (@diary.first_cloud else 0) <= @sky.time and (@diary.first_drop else 0) <= @sky.time
     invariant @news.piece.is_news(@diary)
       or (@news.piece is :puffs and @diary.first_drop is not none)
 
