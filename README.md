@@ -21,6 +21,8 @@ It looks best in a terminal with 24-bit color, of 80 by 24 or more. It also draw
 
 For a first storm, start with `--seed 1`. Put a field on each side of every garden, make all the other plots ponds, and press Space. The number below each plot is its rain gauge.
 
+Each piece of news below the gauges stays for at least five seconds while the weather runs, and whatever happens meanwhile waits its turn, unless dusk or a new dawn comes first. Only the puffs give way sooner, at the first drop in a gauge, since they no longer "only shade the ground".
+
 ## Runoff
 Rain that lands on a hill is counted by that hill's gauge, and then runs downhill at once. It goes to a lower neighbor, keeps on that way while the next plot is lower still, and never crosses level ground. If both neighbors are lower, the drops take turns, west first. Plots 16 and 1 are neighbors.
 
@@ -38,7 +40,8 @@ To win by runoff, start with `--seed 1`. Put fields on plots 3, 5 and 8, raise e
 - **Water.** A step neither makes nor loses water, counting the air, the falling drops and those that have landed, apart from what the ground and the wider sky add and remove by design. How much those two give is only tested. Each new drop starts in a cloudy cell, and holds just the water that its cloud gave up. The wind also neither makes nor loses heat.
 - **A new dawn.** Trying a day again starts from that day's untouched sky, with the same ground. The next day's gardens and sky depend only on the seed and its number. The compiler also checks that the weather draws on no luck but the seed, and reads no clock. Planting those gardens, that both speeds give the same day, and that `--seed` is used, are only tested.
 - **Leaving a day.** Asking for the next day starts it at once if it's dusk and all three gardens have had a drink, and otherwise only opens the question. The weather waits while that's open. `y` then starts the next day, and no other key does. Opening and closing the question change nothing else in the game. Drawing the question, that `n` opens it, that the other keys close it and reach nothing behind it, and the order of keys, are only tested.
-- **The line below the gauges.** It never says that puffs only shade the ground while a gauge holds a drop. It tells of a shower exactly when a gauge holds one, the day is under way, and no breakthrough or outflow has been noticed. Noticing those, drawing the line, and its other words and numbers are only tested.
+- **The line below the gauges.** It never says that puffs only shade the ground while a gauge holds a drop. It tells of a shower only if a gauge holds one, and the first landed before any breakthrough. While the lid holds and the day is under way, only the sunshine's five seconds can keep a shower untold. The outflow is only ever told straight after its breakthrough. Noticing the first cloud, the breakthrough and the outflow, drawing the line, and its other words and numbers are only tested.
+- **Time to read.** Until dusk or a new dawn, a piece of news stays for five seconds of running weather, unless it's the puffs and a gauge holds a drop. Nothing waits behind a piece that has had its five seconds. The news never goes back or passes over a piece that's waiting, and each dawn starts it afresh. The seconds are counted in beats of 50 ms. That those keep time, which pieces join the wait, and that their order is the one in which they happened, are only tested.
 
 ## What's only tested
 - **The ground decides the weather.** Whole days are run, on a few seeds, to check that the lid stops the puffs over a meadow, that prepared ground grows a tower after noon with cold outflow and then another tower, and that the first day is won on both of the layouts above. It isn't promised that every later day can be won, and a hard one can be left for the next.
@@ -49,4 +52,5 @@ To win by runoff, start with `--seed 1`. Put fields on plots 3, 5 and 8, raise e
 - **The same day again.** A stormy day with work partway through gives the same gauges at both speeds, and the first day's gauges at dusk are checked to the drop.
 - **Runoff on the screen.** Days on hills, steps, terraces and flat ground are played through the screen, and their gauges and runoff are checked to the drop, which also shows that runoff changes no weather. One is played at both speeds, and at 48 by 12 with no colors. Staged deluges have to leave every number, the lid and the ground in view.
 - **The question.** It's read in windows from 48 by 12 up, and outlasts one that's too small. Random bursts of keys are compared with a model, and a storm that's interrupted by two questions brings the same gauges at dusk.
-- **The line below the gauges** is compared with them on every screen of the days that are played through the screen.
+- **The line below the gauges** is compared with them on every screen of the days that are played through the screen, unless the help covers them.
+- **The news.** It's read to the minute at both speeds and at a mix of them, across a pause, the help, the question and a retry, and on days whose milestones come close together. The first day still ends with the same gauges. Random milestones are compared with a plain queue.
