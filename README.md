@@ -33,15 +33,18 @@ In the row of plots, `<` marks a plot that drains west, and `>` one that drains 
 To win by runoff, start with `--seed 1`. Put fields on plots 3, 5 and 8, raise each of them once, and make all the other plots ponds. No rain falls on the garden in plot 6, but `+153` runs into it.
 
 ## What's proved
-- **Cloud.** After every step, a cell has cloud only if it holds more water than its temperature allows, and the cloud is just that excess. Warmer air never allows less. The scene that the picture is painted from has each cell's own cloud and rain. The amount that air allows, and painting that scene, are only tested.
-- **Gauges.** Each gauge holds exactly the number of drops that have landed in its plot. No drop starts inside a hill. A drop is counted only when it meets the ground, it leaves the sky then, and no step leaves one in the earth. The gauges are empty at dawn, and neither a step nor any work on the ground takes a drop out of one. The path that a drop falls along, the shape of the hills, and that the screen shows each count in full, are only tested.
-- **Runoff.** Each drop that a gauge counts runs off or stays just once, over the ground as it is in that step, by the rules above. A garden's runoff is exactly the drops that landed elsewhere today and stopped in it, so no drop waters two gardens, or one twice. Each dawn clears the runoff and the turns. Until then no gauge and no runoff ever goes down, whatever is done to the ground. The score counts the day's gardens whose gauge and runoff come to 60, so a garden keeps its drink. Drawing the score, the flowers, the marks, the `+` numbers and the trickles is only tested.
+These proofs are about what happens inside the game. Drawing it on the screen is only tested.
+
+- **Cloud.** After every step, a cell has cloud only if it holds more water than its temperature allows, and the cloud is just that excess. Warmer air never allows less. The cloud and rain that are passed on for drawing are each cell's own. How much water the air allows is only tested.
+- **Gauges.** Each gauge holds exactly the number of drops that have landed in its plot. No drop starts inside a hill. A drop is counted only when it meets the ground, it leaves the sky then, and no step leaves one in the earth. The gauges are empty at dawn, and neither a step nor any work on the ground takes a drop out of one. The path that a drop falls along, and the shape of the hills, are only tested.
+- **Runoff.** Each drop that a gauge counts follows the rules above just once, over the ground as it is when the drop lands. A garden's runoff is exactly the drops that landed elsewhere today and stopped in it, so no drop waters two gardens, or one twice. Each dawn clears the runoff and the turns. Until then no gauge and no runoff ever goes down, whatever is done to the ground. The score counts the day's gardens whose gauge and runoff come to 60, so a garden keeps its drink.
 - **Rising and sinking.** The push between neighboring air is toward lifting the lighter side, and is zero if they match. Making a whole row lighter by the same amount changes no push. Warming air never makes it heavier. Each cell is weighed down by just the rain that's in it, at a quarter to a third of a degree for each gram, and each step hands that lightness to the wind. What vapor and cloud do to lightness, and the wind that the pushes make, are only tested.
 - **Water.** A step neither makes nor loses water, counting the air, the falling drops and those that have landed, apart from what the ground and the wider sky add and remove by design. How much those two give is only tested. Each new drop starts in a cloudy cell, and holds just the water that its cloud gave up. The wind also neither makes nor loses heat.
 - **A new dawn.** Trying a day again starts from that day's untouched sky, with the same ground. The next day's gardens and sky depend only on the seed and its number. The compiler also checks that the weather draws on no luck but the seed, and reads no clock. Planting those gardens, that both speeds give the same day, and that `--seed` is used, are only tested.
-- **Leaving a day.** Asking for the next day starts it at once if it's dusk and all three gardens have had a drink, and otherwise only opens the question. The weather waits while that's open. `y` then starts the next day, and no other key does. Opening and closing the question change nothing else in the game. Drawing the question, that `n` opens it, that the other keys close it and reach nothing behind it, and the order of keys, are only tested.
-- **The line below the gauges.** It never says that puffs only shade the ground while a gauge holds a drop. It tells of a shower only if a gauge holds one, and the first landed before any breakthrough. While the lid holds and the day is under way, only the sunshine's five seconds can keep a shower untold. The outflow is only ever told straight after its breakthrough. Noticing the first cloud, the breakthrough and the outflow, drawing the line, and its other words and numbers are only tested.
-- **Time to read.** Until dusk or a new dawn, a piece of news stays for five seconds of running weather, unless it's the puffs and a gauge holds a drop. Nothing waits behind a piece that has had its five seconds. The news never goes back or passes over a piece that's waiting, and each dawn starts it afresh. The seconds are counted in beats of 50 ms. That those keep time, which pieces join the wait, and that their order is the one in which they happened, are only tested.
+- **Leaving a day.** Asking for the next day starts it at once if it's dusk and all three gardens have had a drink, and otherwise only opens the question. The weather waits while that's open. `y` then starts the next day, and no other key does. Opening and closing the question change nothing else in the game. That `n` opens it, that the other keys close it and reach nothing behind it, and the order of keys, are only tested.
+- **The line below the gauges.** It never says that puffs only shade the ground while a gauge holds a drop. It tells of a shower only if a gauge holds a drop, and the first one landed before the game noticed a breakthrough. Until the game notices one, a shower is told at once, or as soon as the sunshine has had its five seconds. The outflow is told only as the next piece after the breakthrough. The line's other words and numbers are only tested. So is noticing the first cloud, the breakthrough and the outflow, and the game can get the last two wrong: see REVIEWS.md.
+- **Time to read.** A piece of news stays for at least five seconds of running weather, unless dusk or a new dawn comes first, or it's the puffs and a gauge holds a drop. Nothing waits behind a piece that has had its five seconds, and each dawn starts the news afresh. The seconds are counted in beats of 50 ms, and it's only tested that those keep real time.
+- **The order of the news.** The rule that picks the next piece never goes back, and never skips one that's waiting. That the game always follows that rule, which pieces wait, and that they come in the order that they happened, are only tested.
 
 ## What's only tested
 - **The ground decides the weather.** Whole days are run, on a few seeds, to check that the lid stops the puffs over a meadow, that prepared ground grows a tower after noon with cold outflow and then another tower, and that the first day is won on both of the layouts above. It isn't promised that every later day can be won, and a hard one can be left for the next.
