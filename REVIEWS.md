@@ -13,7 +13,7 @@ Two bugs, both in what the line below the gauges announces. Each was seen in the
    - Input: `--seed 85`, day 1, with fields on 7, 9, 12 and 14, each raised twice, and ponds elsewhere. Press `s` and Space.
    - Right answer: no outflow at 17:45, since no cold air reached the ground or spread then. In SPEC.md the outflow is the storm's.
    - What it did: at 18:08 it says `Cold outflow hit the ground at 17:45. It may lift new towers as it spreads.` At 17:45 one drop neared the pond in plot 13, between two hills. The air there was calm, had been 2° cooler than its row since 16:05, and had warmed slightly in the last half hour. That plot's gauge still shows 0 at 18:08.
-   - Of 117 simulated days with an outflow among such hills, 3 had it told for air that had got no colder in the last half hour.
+   - Of 117 simulated days with an outflow among such hills, 5 had it told for air that had got no colder in the last half hour.
 
 ### For the owner to decide
 - **Should an outflow be news if its rain dries up on the way down?** Take `--seed 1020`, day 3, with meadows on 14 and 15 and fields elsewhere. At 16:45 the air on plots 7 to 11 is 3° colder than its row and is spreading both ways, and the picture shows it. No outflow is ever told, and dusk calls this towering storm weak, since every gauge is 0. README.md says that noticing the outflow is only tested.
