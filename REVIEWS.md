@@ -24,3 +24,24 @@ Two bugs, both in what the line below the gauges announces. Each was seen in the
 - Ctrl-Z and back, a hangup, no terminal, keys right after Esc, a capital and a pasted `y` at the question, a window that's too small, day 122, and the largest, smallest and bad seeds.
 - At 48 by 12: the help, which scrolls by Page Down, the question, and a gauge of 1,091 drops.
 - 720 whole days on random ground, on days 1 to 8, half of them with work all day long. None panicked, and the wind and the heat stayed within the tests' limits.
+
+## 2027-01-07, a second look, at 395bdf2
+One more bug, seen in the built program. The two above are still open, and weren't tried again.
+
+### Bugs
+1. **If the terminal stalls, the day runs on unseen, and its news is cut short or lost.**
+   - Input: the ticket's case 1, which is `--seed 1` with flat fields on 3, 5 and 8 and ponds elsewhere. Run it on a pty of 80 by 24, with `COLORTERM=truecolor`, and press `s` and Space. When the clock shows 13:42, stop reading the program's output for 7 seconds, as a stalled terminal or connection would, and then read on.
+   - Right answer: `A cloud broke through the lid at 12:51!` shows for five seconds, and then the outflow. NOTES.md says that a piece's five seconds start when it's first on the screen, and that "If the terminal can't keep up, the news slows down with the weather." The ticket and rule 14 say that the outflow is never told before its breakthrough has been, which README.md calls proved.
+   - What it did: the clock jumped to 16:26, and the line went straight from the shower to `Cold outflow hit the ground at 13:53.` No frame had the breakthrough. Two runs gave the same result.
+   - After a stall of 5 seconds, the breakthrough showed for 1.0 s. One of 25 seconds from 11:25 came back at dusk, with the whole storm missed. At the slow speed, one of 15 seconds from 12:45 lost the breakthrough too.
+   - A steady but slow link can also cut it short. At 120 by 40, read at 20 KB a second, the breakthrough was on one frame, for 4.0 s, and the next frame was 93 minutes of the day later.
+
+### For the owner to decide
+- **Should the sun rise in the west?** On any day it rises on the left and sets on the right, and README.md and NOTES.md call the left west. A player who goes by the sun will read "west first" backwards. The marks `<` and `>` do point the way that the water runs.
+
+### What was tried, and held
+- Case 1 at 80 by 24, read steadily at 5 to 125 KB a second. The news came in order, and no piece was seen to get under five seconds.
+- Windows from 1 by 1 up to 1000 by 12 and 48 by 400, and one that gives no size. With an arrow key held in a storm, Space paused within 0.1 s up to 320 by 90, and took 2.2 s at 480 by 135. Memory stayed at 7 MB over three retries.
+- `TERM` as dumb, vt100 and unset, and redirected input and output, which are refused with a message. Ctrl-S, Ctrl-D, Ctrl-\\, a NUL, a byte that isn't UTF-8, and the starts of terminal replies didn't block later keys.
+- Work undone at dawn and during a pause, after two retries, at 48 by 12 with no colors. Dusk's screen was the same as without it, with every gauge and `+` number in full.
+- 1,300 simulated days, on untouched ground, all fields, all ponds, plateaus, scattered hills, and high hills raised and leveled over and over. None panicked, the lid held on all 130 untouched days, and no lightning came from a clear sky. Where dusk said that the lid held, no visible cloud had grown into a tower.
