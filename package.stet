@@ -6,3 +6,10 @@ limits src/main.stet
   // The seed is the only luck, so that the same seed and the same work give the same day.
   only src/main may use Random
   only src/main, deps/extra.term_ui may use Clock
+
+// These scripts time how long the built program leaves its news on the screen.
+limits test/stall.stet
+  only test/tty, deps/extra.term_ui may use Clock
+
+limits slow/stalls.stet
+  only test/tty, deps/extra.term_ui may use Clock

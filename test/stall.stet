@@ -1,0 +1,25 @@
+// Stops taking the built program's output in the middle of a day. Longer stalls are in slow/.
+import exec
+import tasks
+import ./helpers { verify }
+import ./tty { Tty }
+
+fn the_breakthrough_waits_for_the_terminal() {
+  var tty = Tty("s ")
+  tty.wait_until("13:42")
+  tty.stall(7s, back_by: "14:07")
+  tty.verify_the_rest_of_the_day()
+}
+
+fn a_signal_ends_a_stalled_game() {
+  var tty = Tty("s ")
+  tty.wait_until("06:10")
+  _ = tasks.sleep(2s)
+  verify(Exec.signal(tty.child, :term, false) is :done, "the signal is sent")
+  ending = tasks.limit_waits(20s, () => exec.wait_for_end(tty.child))
+  verify(ending is :killed(15), "SIGTERM ends a stalled game")
+}
+
+fn main() {
+  tasks.all(the_breakthrough_waits_for_the_terminal, a_signal_ends_a_stalled_game)
+}
