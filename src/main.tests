@@ -1,6 +1,7 @@
 // These tests run the real main on a fake terminal. Time is simulated, so waiting takes no time.
 import sockets { FakeSignals }
 import system { FakeEnv, FakeLog, FakeStdin, FakeStdout }
+import tasks
 import unix { FakeTerminal }
 import extra/tui
 
@@ -88,4 +89,92 @@ test "a terminal with no colors gets a sky of characters" {
   Stdin.after(1s, "q")
   expect main() == 0
   expect Stdout.out.contains("-".repeat(80)) and not Stdout.out.contains("▀")
+}
+
+// What becomes of the game's output during a stall.
+type Jam =
+  | blocks    // The game's writes wait.
+  | piles_up  // Buffers on the way take it all, as they do over SSH.
+  | is_lost   // It never arrives, as when a session is detached.
+
+// A terminal that stalls once. It notes the game's clock, in minutes, as each frame arrives.
+type Monitor {
+  start: MonotonicTime,
+  end: MonotonicTime,
+  jam: Jam,
+  // This is none if it never says where its cursor is.
+  reply_delay: Duration?,
+  pane: tui.Pane = tui.Pane.new(48, 12, 0),
+  clocks: List<(MonotonicTime, Int)> = [],
+}
+
+shared port Remote = Monitor { blocks_for, receive, minutes_at }
+
+fn Monitor.is_stalled(self) -> Bool { @start <= Clock.monotonic() < @end }
+
+fn Monitor.blocks_for(self) -> Duration? {
+  if @is_stalled() and @jam is :blocks { @end - Clock.monotonic() } else { none }
+}
+
+// Returns its reply, if it has one, and how long that will take.
+fn Monitor.receive(edit self, output: [u8]) -> (Duration, Text)? {
+  if @is_stalled() and @jam is :is_lost { return none }
+  arrival = if @is_stalled() { @end } else { Clock.monotonic() }
+  reply = @pane.push(output)
+  if minutes_on(@pane.frame(0).text()) is some(minutes) { @clocks.push((arrival, minutes)) }
+  if reply.is_empty() { none } else { (arrival - Clock.monotonic() + try @reply_delay, reply) }
+}
+
+fn minutes_on(screen: Str) -> Int? {
+  (hours, minutes) = (try screen.words().get(2)).cut(':')
+  60 * try hours.to_int() + try (try minutes).to_int()
+}
+
+fn Monitor.minutes_at(self, time: MonotonicTime) -> Int {
+  (@clocks.last_where(((arrival, _)) => arrival <= time) else panic("nothing was drawn")).1
+}
+
+type Cable {}
+
+Cable is Stdout {
+  forward write, flush
+
+  fn write_unbuffered(self, output: [u8], _more_ms: Int) -> Stdout.write_unbuffered {
+    if Remote.blocks_for() is some(wait) { _ = tasks.sleep(wait) }
+    if Remote.receive(output) is some((delay, reply)) { Stdin.after(delay, reply) }
+    :done
+  }
+}
+
+type Millis = Int where 0 <= it <= 500
+type Seconds = Int where 1 <= it <= 4
+
+test "any stall costs a second of weather at most, and then the day runs on" (
+  offset: Millis,
+  length: Seconds,
+  lag: Millis,
+  jam: Jam,
+  is_mute: Bool,
+  is_fast: Bool,
+  is_typing: Bool,
+) {
+  run_as_written()
+  (Terminal.columns, Terminal.rows) = (48, 12)
+  (from, until) = (600ms + 1ms * offset, 600ms + 1ms * offset + 1s * length)
+  (start, end) = (Clock.monotonic() + from, Clock.monotonic() + until)
+  Stdin.after(10ms, if is_fast { "s " } else { " " })
+  if is_typing {
+    for key in 0..4 * length { Stdin.after(from + 250ms * key, "\x1b[C") }
+  }
+
+  Stdin.after(until + 2s, "q")
+
+  // If a terminal never replies, no program could notice a stall that doesn't block.
+  reply_delay: Duration? = if is_mute and jam is :blocks { none } else { 1ms * lag }
+  with Remote = Monitor { start, end, jam, reply_delay }, Stdout = Cable {} {
+    expect main() == 0
+    cost = Remote.minutes_at(end) - Remote.minutes_at(start - 1ms)
+    expect cost <= if is_fast { 25 } else { 5 }
+    expect Remote.minutes_at(end + 2s) > Remote.minutes_at(end)
+  }
 }
