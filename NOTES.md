@@ -11,7 +11,7 @@
 5. My ground decides the weather. The lid stops the puffs over untouched ground, and well-prepared ground builds a storm whose outflow starts others.
 6. Nothing that I do to the ground, at any time of day, breaks the sky.
 7. The line below the gauges never says that puffs only shade the ground while a gauge shows rain, and never speaks of a shower on the ground while every gauge shows 0.
-8. The same seed and the same work give the same gauges.
+8. The same seed and the same work give the same gauges and runoff, with or without a stall.
 9. The game never moves on from a day unless I answered `y`, or it's dusk and all three gardens had a drink.
 10. Asking and then staying changes nothing. The ground, the cursor and the sky are as they were, and dusk brings the same gauges as if I had never asked.
 11. A garden's runoff is exactly the drops that landed elsewhere today and ran downhill into it. No drop waters two gardens, or one twice.
@@ -19,6 +19,7 @@
 13. Runoff changes no weather.
 14. The outflow is never told before its breakthrough has been.
 15. Only the line below the gauges waits for me to read it. The sky, the gauges, the runoff and the score never do, and the news has no effect on how a day ends.
+16. The day doesn't run on unseen behind a stalled terminal. A stall costs a second of weather at most, within the limits that README.md gives, and the rest of it counts toward no piece's five seconds.
 
 ## Other rules
 - The ground is 16 plots, each has a gauge, and a gauge's column is its plot's whole width.
@@ -49,4 +50,5 @@
 - If the top line is too narrow, it cuts the plot's name short and keeps its `<` and `>`.
 - Water trickles along each slope that a drop has run down in the last 5 minutes of the day, whether or not it reached a garden. It stands still while the weather does, and is gone at dusk or once the slope is leveled.
 - The weather waits while the help or the question is open, or the window is smaller than 48 by 12. In such a window only quitting works, and an open question is still there when it's large enough again.
+- Keys still count during a stall, and a signal still ends the game, which can take about 12 seconds if its output is blocked. Quitting or Ctrl-Z waits up to a second for the terminal's last reply. One that comes later shows in the shell as a few stray characters.
 - Lightning and the trickles are only for show. Nothing is saved between runs.

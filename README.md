@@ -23,6 +23,8 @@ For a first storm, start with `--seed 1`. Put a field on each side of every gard
 
 Each piece of news below the gauges stays for at least five seconds while the weather runs, and whatever happens meanwhile waits its turn, unless dusk or a new dawn comes first. Only the puffs give way sooner, at the first drop in a gauge, since they no longer "only shade the ground".
 
+If the terminal stalls, the weather and the news wait for it, and run on by themselves once it has caught up. A stall costs a second of weather at most. The game notices one when its output blocks, or when the terminal stops replying to a question about its cursor. That has two limits. If a terminal never replies, the day runs on until the buffers on the way are full. That takes well under a second on a local one of 80 by 24 with 24-bit color, but can take many with fewer colors or over a network. And the game can't see a stall beyond a program that takes the output and replies by itself, such as tmux or mosh.
+
 ## Runoff
 Rain that lands on a hill is counted by that hill's gauge, and then runs downhill at once. It goes to a lower neighbor, keeps on that way while the next plot is lower still, and never crosses level ground. If both neighbors are lower, the drops take turns, west first. Plots 16 and 1 are neighbors.
 

@@ -4,8 +4,8 @@
 import tasks
 import /test/tty { Tty }
 
-fn the_storm_waits(keys: Str, from: Str, length: Duration, back_by: Str) {
-  var tty = Tty(keys)
+fn the_storm_waits(keys: Str, from: Str, length: Duration, back_by: Str, replies: Bool) {
+  var tty = Tty(keys, replies)
   tty.wait_until(from)
   tty.stall(length, back_by)
   tty.verify_the_rest_of_the_day()
@@ -13,7 +13,9 @@ fn the_storm_waits(keys: Str, from: Str, length: Duration, back_by: Str) {
 
 fn main() {
   tasks.all(
-    () => the_storm_waits("s ", "11:25", 25s, back_by: "11:50"),
-    () => the_storm_waits(" ", "12:45", 15s, back_by: "12:50"),
+    () => the_storm_waits("s ", "11:25", 25s, back_by: "11:50", replies: true),
+    () => the_storm_waits("s ", "11:25", 25s, back_by: "11:50", replies: false),
+    () => the_storm_waits(" ", "12:45", 15s, back_by: "12:50", replies: true),
+    () => the_storm_waits(" ", "12:45", 15s, back_by: "12:50", replies: false),
   )
 }

@@ -7,6 +7,7 @@ import screen_io { ScreenIo }
 import terminal
 import extra/term_ui as ui
 import ./app { App }
+import ./link
 import ./view
 
 // Arrange fields, ponds and hills, and grow an afternoon thunderstorm.
@@ -26,8 +27,10 @@ fn run_on_screen(edit app: App) -> ui.Ending {
   // Otherwise Esc and a quick second key would be read as Alt, and that key would be lost.
   ui_options = ui.Options { uses_alt: false }
   (ending, received) = terminal.full_screen(time_to_stop, screen => with ScreenIo = screen.io() {
-    ui.run(edit app, ui_options, (edit draft, edit provider) => with ui.View = edit provider {
-      view.show(edit draft, support)
+    link.watch(tap => with ScreenIo = tap {
+      ui.run(edit app, ui_options, (edit draft, edit provider) => with ui.View = edit provider {
+        view.show(edit draft, support)
+      })
     })
   })
 

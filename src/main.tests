@@ -65,6 +65,12 @@ test "a key that comes right after Esc still counts" {
   expect screen.starts_with(top_line) and not screen.contains("Leave day")
 }
 
+test "the terminal's reply is no key, and hides none" {
+  run_as_written()
+  (keys, is_asking) = each(("n\x1b[2;1R", true), ("\x1b[2;1Rn", true), ("n\x1b\x1b[2;1R", false))
+  expect screen_after_burst(keys).contains("Leave day") == is_asking
+}
+
 test "Ctrl-C isn't a success" {
   run_as_written()
   Stdin.after(1s, each("\x03", "n\x03"))
@@ -177,4 +183,30 @@ test "any stall costs a second of weather at most, and then the day runs on" (
     expect cost <= if is_fast { 25 } else { 5 }
     expect Remote.minutes_at(end + 2s) > Remote.minutes_at(end)
   }
+}
+
+fn Monitor.steady(reply_delay: Duration?) -> Monitor {
+  far_off = MonotonicTime.distant_future()
+  Monitor { start: far_off, end: far_off, jam: :blocks, reply_delay }
+}
+
+test "the day keeps its speed on a terminal that's distant, or never replies" {
+  run_as_written()
+  (Terminal.columns, Terminal.rows) = (48, 12)
+  Stdin.after(1s, "s ")
+  Stdin.after(3025ms, "q")
+  reply_delay: Duration? = each(none, some(0s), some(290ms))
+  with Remote = Monitor.steady(reply_delay), Stdout = Cable {} {
+    expect main() == 0 and Remote.minutes_at(Clock.monotonic()) == 6 * 60 + 50
+  }
+}
+
+test "no reply is left for the shell" {
+  run_as_written()
+  (Terminal.columns, Terminal.rows) = (48, 12)
+  Stdin.after(1s, "f")
+  key: Str? = each(some("q"), some("\x03"), none)
+  if key is some(typed) { Stdin.after(1100ms, typed) } else { Signals.after(1100ms, :term) }
+  with Remote = Monitor.steady(300ms), Stdout = Cable {} { _ = main() }
+  expect Stdin.scheduled.is_empty() and Stdin.input.is_empty()
 }

@@ -5,6 +5,7 @@ import extra/tui { Style }
 import ./app { App, beat }
 import ./day
 import ./help
+import ./link { Link }
 import ./picture
 import ./question
 import ./strip
@@ -24,7 +25,7 @@ pub fn show(edit app: App, support: ColorSupport) {
       )
     }
 
-    if app.is_running() and ui.every("weather", beat) { app.tick() }
+    if app.is_running() and ui.every("weather", beat) and Link.admit_beat() { app.tick() }
     show_game(app, columns, rows, support)
     handle_ground_keys(edit app)
     handle_day_keys(edit app)

@@ -4,15 +4,15 @@ import tasks
 import ./helpers { verify }
 import ./tty { Tty }
 
-fn the_breakthrough_waits_for_the_terminal() {
-  var tty = Tty("s ")
+fn the_breakthrough_waits_for_the_terminal(replies: Bool) {
+  var tty = Tty("s ", replies)
   tty.wait_until("13:42")
   tty.stall(7s, back_by: "14:07")
   tty.verify_the_rest_of_the_day()
 }
 
-fn a_signal_ends_a_stalled_game() {
-  var tty = Tty("s ")
+fn a_signal_ends_a_stalled_game(replies: Bool) {
+  var tty = Tty("s ", replies)
   tty.wait_until("06:10")
   _ = tasks.sleep(2s)
   verify(Exec.signal(tty.child, :term, false) is :done, "the signal is sent")
@@ -21,5 +21,10 @@ fn a_signal_ends_a_stalled_game() {
 }
 
 fn main() {
-  tasks.all(the_breakthrough_waits_for_the_terminal, a_signal_ends_a_stalled_game)
+  tasks.all(
+    () => the_breakthrough_waits_for_the_terminal(replies: true),
+    () => the_breakthrough_waits_for_the_terminal(replies: false),
+    () => a_signal_ends_a_stalled_game(replies: true),
+    () => a_signal_ends_a_stalled_game(replies: false),
+  )
 }

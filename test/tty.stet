@@ -11,12 +11,14 @@ data Told { words: Text, at: MonotonicTime }
 pub type Tty {
   pub readonly child: exec.Child,
   pane: tui.Pane = tui.Pane.new(80, 24, 0),
+  // Whether it says where its cursor is when it's asked, as nearly every terminal does.
+  replies: Bool,
   rows: List<Text> = [],
   told: List<Told> = [],
 }
 
 // Starts a game with seed 1, lays the ground for its first storm, and presses these keys.
-pub fn Tty.new(keys: Str) -> Tty {
+pub fn Tty.new(keys: Str, replies: Bool) -> Tty {
   program = Env.get("PROGRAM") else panic("PROGRAM isn't set")
   options = exec.Start {
     input: :terminal,
@@ -32,7 +34,7 @@ pub fn Tty.new(keys: Str) -> Tty {
   }
 
   :started(child) = exec.start("{program} --seed 1", options) else panic("it didn't start")
-  var tty = Tty { child }
+  var tty = Tty { child, replies }
   while tty.rows.is_empty() { tty.read_frames() }
   tty.press("\x1b[D".repeat(7))
   for cover in first_storm.chars { tty.press("{cover}\x1b[C") }
@@ -51,7 +53,8 @@ fn Tty.read_frames(edit self) {
   output = tasks.limit_waits(10s, () => stream.next()) else panic("the game has ended")
   for byte in output {
     was_updating = @pane.is_updating()
-    _ = @pane.push([byte])
+    reply = @pane.push([byte])
+    if @replies and not reply.is_empty() { @press(reply) }
     if was_updating and not @pane.is_updating() { @note_frame() }
   }
 }
