@@ -107,6 +107,19 @@ pub fn Player.read_next(edit self, clock: Str, words: Str) {
   )
 }
 
+// Waits for the next piece of news that has a time in it, and verifies its words and that time.
+pub fn Player.read_timed(edit self, piece: fn(Str) -> Text, earliest: Str, latest: Str) {
+  before = @line()
+  while @game.is_running() and (@line() == before or not @line().contains(" at ")) { @wait() }
+  line = @line()
+  verify(
+    line.cut_text(" at ").1 is some(rest)
+      and line == piece(rest.first_bytes(5))
+      and earliest <= rest.first_bytes(5) <= latest,
+    "the news is `{piece(earliest)}` or as late as {latest}, since it's `{line}`",
+  )
+}
+
 pub fn Player.verify_line(self, clock: Str, line: Str) {
   verify(
     @clock() == clock and @line() == line,
