@@ -1,5 +1,8 @@
+import extra/tui
 import ./climate { Climate }
 import ./grid
+import ./picture
+import ./runoff { Runoff }
 
 test "a clear sky has no milestones" {
   var notes = Diary {}
@@ -64,6 +67,39 @@ test "a puff that bulges past the lid is no breakthrough, and a tower is" {
   var notes = Diary {}
   notes.observe(sky.staged(cloudy, time: 9), Ground {})
   expect notes.first_cloud == 9 and (notes.breakthrough is not none) == is_free
+}
+
+// Returns whether a window of 80 by 24 shows any cloud with three rows between it and the lid.
+fn shows_high_cloud(weather: Sky) -> Bool {
+  var frame = tui.Frame.new((80, 19))
+  picture.draw(edit frame, weather, Ground {}, Runoff.dry(), :no_color)
+  rows = frame.text().lines().map(row => "{row}")
+  lid = rows.find_where(row => row.contains("-".repeat(20))) else panic("there's no lid")
+  rows[..lid - 3].any(row => ["░", "▒", "▓", "█"].any(glyph => row.contains(glyph)))
+}
+
+type Extent = Int where 1 <= it <= 6
+type Halvings = Int where 0 <= it <= 8
+
+test "a breakthrough can be seen well above the lid, and a solid cloud up there is one" (
+  left: grid.Column,
+  width: Extent,
+  depth: Extent,
+  halvings: Halvings,
+) {
+  for top in climate.lid_bottom..grid.rows {
+    cloudy = sky.air_with_cloud(
+      air.gram >> halvings,
+      (column, row) => grid.wrap(column - left) < width and top - depth < row <= top,
+    )
+    weather = sky.staged(cloudy, time: 9)
+    var notes = Diary {}
+    notes.observe(weather, Ground {})
+    if notes.breakthrough is not none { expect shows_high_cloud(weather) }
+    if halvings <= 1 and min(width, depth) > 1 and top >= climate.lid_top + 10 {
+      expect notes.breakthrough == 9
+    }
+  }
 }
 
 test "cold, rainy air isn't outflow until it reaches the ground" {
