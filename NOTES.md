@@ -20,6 +20,7 @@
 14. The outflow is never told before its breakthrough has been.
 15. Only the line below the gauges waits for me to read it. The sky, the gauges, the runoff and the score never do, and the news has no effect on how a day ends.
 16. The day doesn't run on unseen behind a stalled terminal. A stall costs a second of weather at most, within the limits that README.md gives, and the rest of it counts toward no piece's five seconds.
+17. The line never says that a cloud broke through the lid before there has been one to see above it.
 
 ## Other rules
 - The ground is 16 plots, each has a gauge, and a gauge's column is its plot's whole width.
@@ -40,6 +41,7 @@
 - The next day keeps the ground, except that new gardens replace their plots and old ones become meadow.
 - The outer gardens are 3 plots apart on day 1, and one more each day up to 8. After day 1, the lid may be up to half a degree warmer.
 - While a day is under way, the line below the gauges tells up to five pieces of news: the sunshine from the first step, the puffs from the first cloud, the shower from the first drop in any gauge, garden or not, the breakthrough and the outflow. The puffs and the shower are news only if they come at an earlier step than the breakthrough. Each fits in 80 columns.
+- The breakthrough is the first step at which a patch of two cells by two, at least 8 rows above the lid, holds a gram of cloud in all. The shower and dusk's line go by that same breakthrough.
 - A piece stays for at least five seconds from when it's first on the screen, counted only while the weather runs. That's 25 minutes of the day at the slow speed or 125 at the fast, and a mix adds up. If the terminal can't keep up, the news slows down with the weather.
 - News that comes meanwhile waits its turn, in the order that it happened, and a breakthrough goes before an outflow of the same step. With nothing waiting the last piece stays, and once it has had its five seconds the next shows as soon as it happens.
 - The puffs are the one exception, because of rule 7. At the first drop in any gauge they give way at once to the next piece, or are never told if they were still waiting.

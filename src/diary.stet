@@ -1,7 +1,8 @@
 // Notes the day's milestones as they happen, and says at dusk how the day went.
-import ./air
+import ./air { Layer }
 import ./climate
 import ./day
+import ./grid { cell_at }
 import ./ground { Ground }
 import ./rain { Drop }
 import ./sky { Sky }
@@ -9,6 +10,9 @@ import ./sun { Time }
 
 // A puff can bulge a few rows past the lid and sink back. One that gets this high is free of it.
 const free_row = climate.lid_top + 8
+
+// A window of 80 by 24 always shows a patch of two cells by two that holds this much cloud in all.
+const visible_cloud = air.gram
 
 // Outflow is at least this much colder than the open air in its row.
 const outflow_chill = 2 * air.degree
@@ -26,6 +30,13 @@ pub fn Diary.observe(edit self, weather: Sky, land: Ground) {
   claim (@first_drop is not none) == (old @first_drop is not none or has_rained)
   claim if @outflow != old @outflow { @breakthrough is not none }
 
+  // There's no breakthrough without more than a trace of cloud far above the lid.
+  claim if @breakthrough != old @breakthrough {
+    any cell in cell_at(0, climate.lid_top + 8)..grid.cell_count {
+      weather.clouds[cell] >= air.gram / 4
+    }
+  }
+
   // A milestone keeps the time when it was first seen.
   claim is_kept_or_new(old @first_cloud, @first_cloud, weather.time)
   claim is_kept_or_new(old @first_drop, @first_drop, weather.time)
@@ -37,9 +48,9 @@ pub fn Diary.observe(edit self, weather: Sky, land: Ground) {
     @first_drop = weather.time
   }
 
-  top = weather.cloud_top() else return
+  if weather.cloud_top() is none { return }
   if @first_cloud is none { @first_cloud = weather.time }
-  if @breakthrough is none and top >= free_row { @breakthrough = weather.time }
+  if @breakthrough is none and has_free_cloud(weather.clouds) { @breakthrough = weather.time }
   if @breakthrough is not none
       and @outflow is none
       and weather.rain.drops.any(drop => is_in_outflow(drop, weather, land)) {
@@ -49,6 +60,20 @@ pub fn Diary.observe(edit self, weather: Sky, land: Ground) {
 
 spec fn is_kept_or_new(before: Time?, after: Time?, now: Time) -> Bool {
   after == before or (before is none and after == now)
+}
+
+// Returns whether a cloud that can be seen stands well clear of the lid.
+fn has_free_cloud(clouds: Layer) -> Bool {
+  for row in free_row..grid.rows - 1 {
+    for left in 0..grid.columns {
+      right = grid.east_of(left)
+      below = clouds[cell_at(left, row)] + clouds[cell_at(right, row)]
+      above = clouds[cell_at(left, row + 1)] + clouds[cell_at(right, row + 1)]
+      if below + above >= visible_cloud { return true }
+    }
+  }
+
+  false
 }
 
 fn is_in_outflow(drop: Drop, weather: Sky, land: Ground) -> Bool {

@@ -9,8 +9,8 @@ fn a_breakthrough_goes_before_its_outflow() {
   player.press(" ")
   player.wait_until("11:00")
   player.read_next("12:04", shower)
-  player.read_next("12:29", breakthrough("12:27"))
-  player.read_next("12:54", outflow("12:27"))
+  player.read_next("12:32", breakthrough("12:32"))
+  player.read_next("12:57", outflow("12:35"))
 }
 
 fn a_drop_just_after_the_breakthrough_is_no_shower() {
@@ -19,10 +19,10 @@ fn a_drop_just_after_the_breakthrough_is_no_shower() {
   player.lay("pppfpfppfppfpppp")
   player.press(" ")
   player.wait_until("11:00")
-  player.read_next("12:47", breakthrough("12:47"))
+  player.read_next("12:50", breakthrough("12:50"))
   while player.is_dry() { player.wait() }
-  player.verify_line("12:53", breakthrough("12:47"))
-  player.read_next("13:12", outflow("13:00"))
+  player.verify_line("12:53", breakthrough("12:50"))
+  player.read_next("13:15", outflow("13:00"))
 }
 
 fn dusk_drops_what_was_waiting() {
@@ -32,7 +32,7 @@ fn dusk_drops_what_was_waiting() {
   player.read_next("06:01", sunshine)
   player.read_next("08:06", shade)
   player.read_next("16:22", shower)
-  player.read_next("18:27", breakthrough("16:59"))
+  player.read_next("18:27", breakthrough("17:02"))
   player.read_next(
     "20:00",
     "2 of 3 got a drink. Hills can drain rain into gardens. Press r to retry.",
@@ -47,7 +47,7 @@ fn the_first_drop_cuts_the_puffs_short() {
   player.read_next("06:01", sunshine)
   player.read_next("11:31", shade)
   player.read_next("13:06", shower)
-  player.read_next("15:11", breakthrough("14:12"))
+  player.read_next("15:11", breakthrough("14:15"))
 }
 
 fn main() {

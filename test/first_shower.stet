@@ -18,9 +18,9 @@ fn a_shower_is_news_from_its_first_drop() {
   player.verify_line("11:52", "{shower}1.5°")
 
   player.wait_while_it_says(shower)
-  player.verify_line("12:51", "A cloud broke through the lid at 12:51!")
+  player.verify_line("12:57", "A cloud broke through the lid at 12:57!")
   player.wait_until("13:00")
-  player.verify_line("13:00", "A cloud broke through the lid at 12:51!")
+  player.verify_line("13:00", "A cloud broke through the lid at 12:57!")
 
   player.wait_until("20:00")
   player.verify_line("20:00", "Every garden got a drink! Press n for the next day.")

@@ -18,7 +18,7 @@ fn read_the_fast_morning(edit player: Player) {
 }
 
 fn read_the_fast_afternoon(edit player: Player) {
-  player.read_next("13:57", breakthrough("12:51"))
+  player.read_next("13:57", breakthrough("12:57"))
   player.read_next("16:02", outflow("13:53"))
   player.read_next("20:00", "Every garden got a drink! Press n for the next day.")
   player.verify_dusk([0, 12, 85, 98, 16, 108, 232, 168, 19, 0, 8, 74, 19, 0, 18, 17], "", "3/3")
@@ -39,7 +39,7 @@ fn slow_news_need_not_wait() {
   player.read_next("06:00", sunshine)
   player.read_next("09:14", shade)
   player.read_next("11:52", shower)
-  player.read_next("12:51", breakthrough("12:51"))
+  player.read_next("12:57", breakthrough("12:57"))
   player.read_next("13:53", outflow("13:53"))
 }
 
@@ -59,7 +59,7 @@ fn a_mix_of_speeds_adds_up() {
   var player = fast_day_until_the_shower()
   player.wait_until("12:52")
   player.press("s")
-  player.read_next("13:05", breakthrough("12:51"))
+  player.read_next("13:05", breakthrough("12:57"))
   player.read_next("13:53", outflow("13:53"))
 }
 

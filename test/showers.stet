@@ -10,7 +10,7 @@ fn ponds_alone_make_a_shower() {
   while player.is_dry() { player.wait() }
   player.verify_line("13:06", "{shower}2.5°")
   player.wait_while_it_says(shower)
-  player.verify_line("14:12", "A cloud broke through the lid at 14:12!")
+  player.verify_line("14:15", "A cloud broke through the lid at 14:15!")
 }
 
 fn puffs_only_shade_a_meadow() {
@@ -32,7 +32,7 @@ fn rain_after_a_breakthrough_is_no_shower() {
   player.press(" ")
   player.wait_until("12:00")
   player.wait_while_it_says(shade)
-  player.verify_line("12:24", "A cloud broke through the lid at 12:24!")
+  player.verify_line("12:27", "A cloud broke through the lid at 12:27!")
   while player.is_dry() { player.wait() }
   player.verify_line(
     "17:05",
