@@ -38,7 +38,20 @@ fn the_first_tower_is_told_on_flat_ground_too() {
   ])
 }
 
+fn an_outflow_is_news_though_its_rain_dries_up() {
+  var player = on_day(1020, 3, "fffffffffffffmmf")
+  player.press(" ")
+  player.read_timed(breakthrough, "14:36", "14:56")
+  player.read_timed(outflow, "16:15", "16:45")
+  verify_gauges_at_dusk(edit player, [0; 16])
+  player.verify_line(
+    "20:00",
+    "The storm was weak. Ponds feed it, and fields start it sooner. Press r to retry.",
+  )
+}
+
 fn main() {
   a_wisp_that_cannot_be_seen_is_no_breakthrough()
   the_first_tower_is_told_on_flat_ground_too()
+  an_outflow_is_news_though_its_rain_dries_up()
 }
