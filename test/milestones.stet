@@ -1,6 +1,6 @@
 // Plays days on which it's easy to mistake the breakthrough or the outflow, and reads the news.
 import ./helpers { verify }
-import ./player { Player, breakthrough, outflow, shower, up }
+import ./player { Player, breakthrough, first_storm, outflow, shower, up }
 
 // Starts a game at the dawn of this day, and lays these covers.
 fn on_day(seed: Int, day: Int, covers: Str) -> Player {
@@ -50,7 +50,30 @@ fn an_outflow_is_news_though_its_rain_dries_up() {
   )
 }
 
+fn a_cool_hollow_is_no_outflow() {
+  var player = Player(85, "ppppppfpfppfpfpp")
+  player.work_on([7, 9, 12, 14], up + up)
+  player.press(" ")
+  player.read_timed(breakthrough, "15:53", "16:13")
+  told = player.line()
+  player.wait_until("18:15")
+  player.verify_line("18:15", told)
+  verify_gauges_at_dusk(edit player, [0, 0, 0, 0, 0, 0, 85, 0, 67, 0, 0, 28, 1, 241, 12, 0])
+}
+
+fn an_outflow_on_a_hill_is_told() {
+  var player = Player(1, first_storm)
+  player.work_on([3, 5, 8], up)
+  player.press(" ")
+  player.read_timed(breakthrough, "13:31", "13:51")
+  player.read_timed(outflow, "13:50", "14:10")
+  player.wait_until("20:00")
+  verify(player.runoff().words().has("6:+153"), "the garden in plot 6 ends with +153")
+}
+
 fn main() {
+  a_cool_hollow_is_no_outflow()
+  an_outflow_on_a_hill_is_told()
   a_wisp_that_cannot_be_seen_is_no_breakthrough()
   the_first_tower_is_told_on_flat_ground_too()
   an_outflow_is_news_though_its_rain_dries_up()
