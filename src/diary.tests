@@ -110,3 +110,32 @@ test "cold, rainy air isn't outflow until it reaches the ground" {
   notes.observe(sky.staged(weather, [drop], time: 9), Ground {})
   expect notes.outflow is none
 }
+
+type Chill = Int where 3 * air.degree <= it <= 6 * air.degree
+type LowRow = Int where 0 <= it < climate.lid_bottom
+
+test "outflow is cold air that rain has just brought down, wherever that rain dries up" (
+  land: Ground,
+  column: grid.Column,
+  chill: Chill,
+  lowest_row: LowRow,
+  has_been_lying: Bool,
+  has_rain: Bool,
+  has_cloud: Bool,
+) {
+  var weather = Climate {}.dawn_air(), notes = Diary { breakthrough: 5 }
+  if has_cloud { weather.water[grid.cell_at(column, 20)] = 20 * air.gram }
+  notes.observe(sky.staged(weather), land)
+
+  weather.heat[grid.cell_at(column, land.elevation(column))] -= chill
+  if has_been_lying {
+    calm = sky.staged(weather)
+    for _ in 0..sun.steps_per_hour { notes.observe(calm, land) }
+  }
+
+  row = max(lowest_row, land.elevation(column))
+  drop = Drop { x: column * rain.fine, y: row * rain.fine + 1, water: 1 }
+  drops: List<Drop> = if has_rain { [drop] } else { [] }
+  notes.observe(sky.staged(weather, drops, time: 9), land)
+  expect (notes.outflow is not none) == (has_rain and not has_been_lying)
+}
