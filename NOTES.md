@@ -42,6 +42,7 @@
 - The outer gardens are 3 plots apart on day 1, and one more each day up to 8. After day 1, the lid may be up to half a degree warmer.
 - While a day is under way, the line below the gauges tells up to five pieces of news: the sunshine from the first step, the puffs from the first cloud, the shower from the first drop in any gauge, garden or not, the breakthrough and the outflow. The puffs and the shower are news only if they come at an earlier step than the breakthrough. Each fits in 80 columns.
 - The breakthrough is the first step at which a patch of two cells by two, at least 8 rows above the lid, holds a gram of cloud in all. The shower and dusk's line go by that same breakthrough.
+- The outflow is the first step, from the breakthrough on, at which air on the ground is 2° colder than the open air in its row, is 1° colder than its own cell's running average over about half an hour, and has a drop anywhere between it and the lid. That drop needn't land.
 - A piece stays for at least five seconds from when it's first on the screen, counted only while the weather runs. That's 25 minutes of the day at the slow speed or 125 at the fast, and a mix adds up. If the terminal can't keep up, the news slows down with the weather.
 - News that comes meanwhile waits its turn, in the order that it happened, and a breakthrough goes before an outflow of the same step. With nothing waiting the last piece stays, and once it has had its five seconds the next shows as soon as it happens.
 - The puffs are the one exception, because of rule 7. At the first drop in any gauge they give way at once to the next piece, or are never told if they were still waiting.

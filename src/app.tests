@@ -37,8 +37,10 @@ pub fn staged(weather: Sky, land: Ground, diary: Diary = Diary {}) -> App {
 test "the game notices outflow on a hilltop" {
   var weather = sky.air_with_cloud(air.gram, (_, row) => row == 20)
   drop = Drop { x: 10 * rain.fine, y: 7 * rain.fine - 1, water: air.gram }
+  var notes = Diary { breakthrough: 0 }
+  notes.observe(sky.staged(weather), ground.valley())
   weather.heat[drop.cell()] -= 4 * air.degree
-  var app = staged(sky.staged(weather, [drop]), ground.valley(), Diary { breakthrough: 0 })
+  var app = staged(sky.staged(weather, [drop]), ground.valley(), notes)
   app.run(1)
   expect app.diary.outflow == 1
 }

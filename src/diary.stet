@@ -1,10 +1,10 @@
 // Notes the day's milestones as they happen, and says at dusk how the day went.
 import ./air { Layer }
+import ./chill { RecentHeat }
 import ./climate
 import ./day
 import ./grid { cell_at }
 import ./ground { Ground }
-import ./rain { Drop }
 import ./sky { Sky }
 import ./sun { Time }
 
@@ -14,14 +14,12 @@ const free_row = climate.lid_top + 8
 // A window of 80 by 24 always shows a patch of two cells by two that holds this much cloud in all.
 const visible_cloud = air.gram
 
-// Outflow is at least this much colder than the open air in its row.
-const outflow_chill = 2 * air.degree
-
 pub data Diary {
   first_cloud: Time? = none,
   first_drop: Time? = none,
   breakthrough: Time? = none,
   outflow: Time? = none,
+  recent_heat: RecentHeat = RecentHeat {},
 }
 
 pub fn Diary.observe(edit self, weather: Sky, land: Ground) {
@@ -43,17 +41,15 @@ pub fn Diary.observe(edit self, weather: Sky, land: Ground) {
   claim is_kept_or_new(old @breakthrough, @breakthrough, weather.time)
   claim is_kept_or_new(old @outflow, @outflow, weather.time)
 
-  // A drop can land after its cloud has gone.
   if @first_drop is none and weather.rain.gauges.any(drops => drops > 0) {
     @first_drop = weather.time
   }
 
-  if weather.cloud_top() is none { return }
-  if @first_cloud is none { @first_cloud = weather.time }
+  if @first_cloud is none and weather.cloud_top() is not none { @first_cloud = weather.time }
   if @breakthrough is none and has_free_cloud(weather.clouds) { @breakthrough = weather.time }
-  if @breakthrough is not none
-      and @outflow is none
-      and weather.rain.drops.any(drop => is_in_outflow(drop, weather, land)) {
+
+  @recent_heat.record(weather)
+  if @breakthrough is not none and @outflow is none and @recent_heat.shows_outflow(weather, land) {
     @outflow = weather.time
   }
 }
@@ -74,13 +70,6 @@ fn has_free_cloud(clouds: Layer) -> Bool {
   }
 
   false
-}
-
-fn is_in_outflow(drop: Drop, weather: Sky, land: Ground) -> Bool {
-  if drop.row() != land.elevation(drop.column()) { return false }
-  usual = ground.open_mean(land.terrain(), drop.row(), cell => weather.air.heat[cell])
-    else panic("the drop is in open air")
-  weather.air.heat[drop.cell()] <= usual - outflow_chill
 }
 
 // Returns a line about a day that's over, with advice if it went badly.

@@ -2,12 +2,15 @@ import extra/tui
 import ./climate { Climate }
 import ./grid
 import ./picture
+import ./rain { Drop }
 import ./runoff { Runoff }
+
+fn Diary.milestones(self) -> Diary { Diary { ..self, recent_heat: RecentHeat {} } }
 
 test "a clear sky has no milestones" {
   var notes = Diary {}
   notes.observe(Sky.at_dawn(Climate {}, 1), Ground {})
-  expect notes == Diary {}
+  expect notes.milestones() == Diary {}
 }
 
 test "the first drop in a gauge is noted when it lands, even under a clear sky" {
@@ -18,7 +21,7 @@ test "the first drop in a gauge is noted when it lands, even under a clear sky" 
     notes.observe(weather, Ground {})
   }
 
-  expect weather.rain.gauges.sum() == 2 and notes == Diary { first_drop: 2 }
+  expect weather.rain.gauges.sum() == 2 and notes.milestones() == Diary { first_drop: 2 }
 }
 
 test "the verdict says what went wrong, on one line of 80 columns" {
@@ -39,6 +42,7 @@ test "the verdict says what went wrong, on one line of 80 columns" {
 test "cold outflow is noticed in a valley that has warmed since dawn" {
   var weather = sky.warmed_above(ground.valley(), 6 * air.degree), notes = Diary { breakthrough: 5 }
   weather.water[grid.cell_at(48, 20)] = 20 * air.gram
+  notes.observe(sky.staged(weather), ground.valley())
   weather.heat[grid.cell_at(48, 0)] -= 4 * air.degree
   drop = Drop { x: 48 * rain.fine, y: rain.fine / 2, water: 1 }
   notes.observe(sky.staged(weather, [drop], time: 9), ground.valley())
@@ -56,6 +60,7 @@ test "on any ground, outflow is rainy air that's much colder than the open air b
   drop = Drop { x: column * rain.fine, y: land.elevation(column) * rain.fine + 1, water: 1 }
   var weather = sky.warmed_above(land, warming), notes = Diary { breakthrough: 5 }
   weather.water[grid.cell_at(column, 20)] = 20 * air.gram
+  notes.observe(sky.staged(weather), land)
   weather.heat[drop.cell()] -= chill
   notes.observe(sky.staged(weather, [drop], time: 9), land)
   expect (notes.outflow is not none) == is_outflow
@@ -106,6 +111,7 @@ test "cold, rainy air isn't outflow until it reaches the ground" {
   var weather = sky.air_with_cloud(air.gram, (_, row) => row == 20)
   var notes = Diary { breakthrough: 5 }
   drop = Drop { x: 48 * rain.fine, y: 3 * rain.fine, water: 1 }
+  notes.observe(sky.staged(weather), Ground {})
   weather.heat[drop.cell()] -= 4 * air.degree
   notes.observe(sky.staged(weather, [drop], time: 9), Ground {})
   expect notes.outflow is none

@@ -36,7 +36,7 @@ fn rain_after_a_breakthrough_is_no_shower() {
   while player.is_dry() { player.wait() }
   player.verify_line(
     "17:05",
-    "Cold outflow hit the ground at 13:06. It may lift new towers as it spreads.",
+    "Cold outflow hit the ground at 13:01. It may lift new towers as it spreads.",
   )
 }
 
