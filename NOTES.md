@@ -24,13 +24,14 @@
 
 ## Other rules
 - The ground is 16 plots, each has a gauge, and a gauge's column is its plot's whole width.
-- The east and west edges join, for the air, the rain, the runoff and the cursor.
+- The left and right edges join, for the air, the rain, the runoff and the cursor.
+- The sun rises on the left, and sets on the right.
 - Each day waits at dawn (06:00) until Space, and stops at dusk (20:00). Drops still in the air then aren't counted, and nor are drops that dry up on the way down.
 - Working the ground is free and unlimited. Gardens can't be changed. A hill has three heights, digging a pond levels it, and raising a pond makes it a meadow.
 - A hill that's raised into falling rain catches the drops that it meets, and they count.
 - Air that a hill buries stays as it was until the hill is lowered. Meanwhile it has no effect on the weather or the screen.
 - A drop runs off as soon as it's counted, over the ground as it is at that moment. Only the plots' heights matter, and flat ground, ponds and gardens are all at 0. Later work never moves that water, or takes it back.
-- Where both neighbors are lower, by however much, the drops that land take turns, west first. Each plot keeps its own turn, which only such drops advance, so the turn outlasts any work on the ground.
+- Where both neighbors are lower, by however much, the drops that land take turns, left first. Each plot keeps its own turn, which only such drops advance, so the turn outlasts any work on the ground.
 - The flowers, the score, the dusk line and whether `n` asks all count a garden's gauge and its runoff. Whether the storm was weak goes by the gauges alone.
 - Each dawn, whether a retry or a new day, clears the gauges, the runoff and the turns.
 - Trying a day again keeps the ground. The same work at the same times gives the same weather, at either speed.

@@ -26,11 +26,11 @@ Each piece of news below the gauges stays for at least five seconds while the we
 If the terminal stalls, the weather and the news wait for it, and run on by themselves once it has caught up. A stall costs a second of weather at most. The game notices one when its output blocks, or when the terminal stops replying to a question about its cursor. That has two limits. If a terminal never replies, the day runs on until the buffers on the way are full. That takes well under a second on a local one of 80 by 24 with 24-bit color, but can take many with fewer colors or over a network. And the game can't see a stall beyond a program that takes the output and replies by itself, such as tmux or mosh.
 
 ## Runoff
-Rain that lands on a hill is counted by that hill's gauge, and then runs downhill at once. It goes to a lower neighbor, keeps on that way while the next plot is lower still, and never crosses level ground. If both neighbors are lower, the drops take turns, west first. Plots 16 and 1 are neighbors.
+Rain that lands on a hill is counted by that hill's gauge, and then runs downhill at once. It goes to a lower neighbor, keeps on that way while the next plot is lower still, and never crosses level ground. If both neighbors are lower, the drops take turns, left first. Plots 16 and 1 are neighbors.
 
 A drop that runs into a garden is that garden's runoff, and any other soaks away. Runoff shows below the garden's gauge, as `+153`, and the garden has had a drink once the two come to 60.
 
-In the row of plots, `<` marks a plot that drains west, and `>` one that drains east. The cursor covers those marks, so the top line has them after the plot's name. In the picture, `≈•≈` is water trickling down a slope.
+In the row of plots, `<` marks a plot that drains left, and `>` one that drains right. The cursor covers those marks, so the top line has them after the plot's name. In the picture, `≈•≈` is water trickling down a slope.
 
 To win by runoff, start with `--seed 1`. Put fields on plots 3, 5 and 8, raise each of them once, and make all the other plots ponds. No rain falls on the garden in plot 6, but `+153` runs into it.
 

@@ -1,5 +1,7 @@
 // The slice of sky is a grid of square cells. Row 0 is at the bottom, and the east edge joins the
 // west edge, so what blows out of one side comes back in at the other.
+//
+// The code's west is the left of the screen. The sun rises there, so say left and right to players.
 
 pub const columns = 96
 pub const rows = 40

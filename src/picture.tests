@@ -44,6 +44,16 @@ test "with no colors, the lid, the sun and the ground are drawn in characters" {
   expect text.lines()[18].starts_with(`""""""""""~~~~~====="""""`)
 }
 
+test "the sun is on the left at 06:50, and on the right at 19:10" {
+  fifty_minutes = 50 * sun.steps_per_hour / 60
+  (time, is_left) = each((fifty_minutes, true), (sun.dusk - fifty_minutes, false))
+  var frame = Frame.new((80, 19))
+  weather = sky.staged(Climate {}.dawn_air(), time: time)
+  draw(edit frame, weather, Ground {}, Runoff.dry(), :no_color)
+  columns = frame.text().lines().filter_map(line => line.find('*'))
+  expect not columns.is_empty() and columns.all(column => (column < 40) == is_left)
+}
+
 test "with 256 colors, only those are used" {
   runs = drawn((80, 19), Ground {}, :ansi256).runs().flat_map(row => row)
   expect runs.all(run => run.style.background is :numbered(_))
