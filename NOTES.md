@@ -1,8 +1,5 @@
 # Notes
 
-## Open questions
-- Should the puffs get their five seconds even after rain has landed? Their words say that they "only shade the ground", which rule 7 forbids once a gauge shows a drop. For now rule 7 wins, so an early first drop cuts the puffs short, or drops them if they're still waiting. Giving them the full time would take other words, or a looser rule 7.
-
 ## Rules that must always hold
 1. Air rises or sinks only by comparison with the air around it. Lighter air goes up, heavier air goes down, and air that matches its neighbors stays put, however hot they all are.
 2. Cloud forms only where the air holds more moisture than its temperature allows.

@@ -25,6 +25,13 @@ Each piece of news below the gauges stays for at least five seconds while the we
 
 If the terminal stalls, the weather and the news wait for it, and run on by themselves once it has caught up. A stall costs a second of weather at most. The game notices one when its output blocks, or when the terminal stops replying to a question about its cursor. That has two limits. If a terminal never replies, the day runs on until the buffers on the way are full. That takes well under a second on a local one of 80 by 24 with 24-bit color, but can take many with fewer colors or over a network. And the game can't see a stall beyond a program that takes the output and replies by itself, such as tmux or mosh.
 
+## The breakthrough and the outflow
+Neither has a sharp edge, so each goes by one simple rule, which can be wrong on a borderline day.
+
+The breakthrough is when a cloud that's thick enough to see first stands well clear of the lid, by a fifth of the sky's height. A cloud that stays lower or fainter isn't told, even if you can make it out above the lid. One that gets there is told even if it has no tower below it, or soon fades. A window smaller than 80 by 24 may not show it at once.
+
+The outflow is when air on the ground is 2° colder than other air at its height, is 1° colder than it has been for the last half hour or so, and has rain above it, below the lid. That rain needn't land. An outflow isn't told if it's milder, comes down into air that's already as cold, is over before the breakthrough, or has no rain left above it as it spreads. Cool air that arrives some other way, as when you level a hill, can be taken for one if rain is falling there.
+
 ## Runoff
 Rain that lands on a hill is counted by that hill's gauge, and then runs downhill at once. It goes to a lower neighbor, keeps on that way while the next plot is lower still, and never crosses level ground. If both neighbors are lower, the drops take turns, left first. Plots 16 and 1 are neighbors.
 
@@ -44,8 +51,8 @@ These proofs are about what happens inside the game. Drawing it on the screen is
 - **Water.** A step neither makes nor loses water, counting the air, the falling drops and those that have landed, apart from what the ground and the wider sky add and remove by design. How much those two give is only tested. Each new drop starts in a cloudy cell, and holds just the water that its cloud gave up. The wind also neither makes nor loses heat.
 - **A new dawn.** Trying a day again starts from that day's untouched sky, with the same ground. The next day's gardens and sky depend only on the seed and its number. The compiler also checks that the weather draws on no luck but the seed, and reads no clock. Planting those gardens, that both speeds give the same day, and that `--seed` is used, are only tested.
 - **Leaving a day.** Asking for the next day starts it at once if it's dusk and all three gardens have had a drink, and otherwise only opens the question. The weather waits while that's open. `y` then starts the next day, and no other key does. Opening and closing the question change nothing else in the game. That `n` opens it, that the other keys close it and reach nothing behind it, and the order of keys, are only tested.
-- **The line below the gauges.** It never says that puffs only shade the ground while a gauge holds a drop. It tells of a shower only if a gauge holds a drop, and the first one landed before the game noticed a breakthrough. Until the game notices one, a shower is told at once, or as soon as the sunshine has had its five seconds. The outflow is told only as the next piece after the breakthrough. The line's other words and numbers are only tested. So is noticing the first cloud, the breakthrough and the outflow, and the game can get the last two wrong: see REVIEWS.md.
-- **Time to read.** A piece of news stays for at least five seconds of running weather, unless dusk or a new dawn comes first, or it's the puffs and a gauge holds a drop. Nothing waits behind a piece that has had its five seconds, and each dawn starts the news afresh. The seconds are counted in beats of 50 ms, and it's only tested that those keep real time.
+- **The line below the gauges.** It never says that puffs only shade the ground while a gauge holds a drop. It tells of a shower only if a gauge holds a drop, and the first one landed before the game noticed a breakthrough. Until the game notices one, a shower is told at once, or as soon as the sunshine has had its five seconds. The outflow is told only as the next piece after the breakthrough. The game notices a breakthrough only when there's more than a trace of cloud well above the lid. That this cloud can be seen, that a tower is noticed, and noticing the first cloud and the outflow, are only tested. So are the line's other words and numbers.
+- **Time to read.** A piece of news stays for at least five seconds of running weather, unless dusk or a new dawn comes first, or it's the puffs and a gauge holds a drop. Nothing waits behind a piece that has had its five seconds, and each dawn starts the news afresh. The seconds are counted in beats of 50 ms, and it's only tested that those keep real time and wait for a stalled terminal.
 - **The order of the news.** The rule that picks the next piece never goes back, and never skips one that's waiting. That the game always follows that rule, which pieces wait, and that they come in the order that they happened, are only tested.
 
 ## What's only tested
@@ -59,3 +66,5 @@ These proofs are about what happens inside the game. Drawing it on the screen is
 - **The question.** It's read in windows from 48 by 12 up, and outlasts one that's too small. Random bursts of keys are compared with a model, and a storm that's interrupted by two questions brings the same gauges at dusk.
 - **The line below the gauges** is compared with them on every screen of the days that are played through the screen, unless the help covers them.
 - **The news.** It's read to the minute at both speeds and at a mix of them, across a pause, the help, the question and a retry, and on days whose milestones come close together. The first day still ends with the same gauges. Random milestones are compared with a plain queue.
+- **The breakthrough and the outflow.** Random clouds are compared with the picture, and cold air is staged on random ground, fresh or lying, with rain that gets to any height. Days with an unseen wisp, a dry storm, a cool hollow and an outflow on a hill are played through the screen.
+- **Stalls.** A simulated terminal stalls at random, with output that blocks, piles up or is lost. The built program is stalled too, at both speeds, and has to tell all of its news, end with the same gauges, and stop at a signal.
