@@ -1,6 +1,7 @@
 // Plays days whose milestones come close together, and reads each piece of news.
 import ./helpers { verify }
-import ./player { Player, breakthrough, outflow, shade, shower, sunshine, up }
+import ./player { Player, up }
+import ./wording { breakthrough, outflow, puffs, shower, sunshine, two_watered }
 
 const three_fields = "pppppppfpfppfppp"
 
@@ -30,13 +31,10 @@ fn dusk_drops_what_was_waiting() {
   player.work_on([8, 10, 13], up + up)
   player.press("s ")
   player.read_next("06:01", sunshine)
-  player.read_next("08:06", shade)
+  player.read_next("08:06", puffs)
   player.read_next("16:22", shower)
   player.read_next("18:27", breakthrough("17:02"))
-  player.read_next(
-    "20:00",
-    "2 of 3 got a drink. Hills can drain rain into gardens. Press r to retry.",
-  )
+  player.read_next("20:00", two_watered)
   verify(player.game.diary.outflow is not none, "there was an outflow to tell")
 }
 
@@ -45,7 +43,7 @@ fn the_first_drop_cuts_the_puffs_short() {
   var player = Player(3, "pppppppppppppppp")
   player.press("s ")
   player.read_next("06:01", sunshine)
-  player.read_next("11:31", shade)
+  player.read_next("11:31", puffs)
   player.read_next("13:06", shower)
   player.read_next("15:11", breakthrough("14:15"))
 }

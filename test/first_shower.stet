@@ -1,29 +1,29 @@
 // Plays the first storm, whose shower comes before its breakthrough, and reads the news.
 import ./helpers { verify }
-import ./player { Player, first_storm, shade, shower }
+import ./player { Player, first_storm }
+import ./wording { all_watered, breakthrough, puffs, shower, sunshine }
 
 fn a_shower_is_news_from_its_first_drop() {
   var player = Player(1, first_storm)
   player.press(" ")
   player.wait_until("11:00")
   verify(player.is_dry(), "the morning is dry")
-  player.verify_line("11:00", "{shade}1.4°")
+  player.verify_line("11:00", "{puffs}1.4°")
 
   while player.is_dry() {
-    verify(player.line().starts_with(shade), "puffs only shade the ground until a drop lands")
+    verify(player.line().starts_with(puffs), "puffs only shade the ground until a drop lands")
     player.wait()
   }
 
   verify(player.gauges()[3] == 1, "the first drop lands in plot 4")
   player.verify_line("11:52", "{shower}1.5°")
 
-  player.wait_while_it_says(shower)
-  player.verify_line("12:57", "A cloud broke through the lid at 12:57!")
+  player.read_next("12:57", breakthrough("12:57"))
   player.wait_until("13:00")
-  player.verify_line("13:00", "A cloud broke through the lid at 12:57!")
+  player.verify_line("13:00", breakthrough("12:57"))
 
   player.wait_until("20:00")
-  player.verify_line("20:00", "Every garden got a drink! Press n for the next day.")
+  player.verify_line("20:00", all_watered)
   verify(
     player.gauges() == [0, 12, 85, 98, 16, 108, 232, 168, 19, 0, 8, 74, 19, 0, 18, 17],
     "the same seed and work give the same gauges",
@@ -43,9 +43,9 @@ fn a_new_dawn_forgets_the_shower() {
 
   player.wait_until("12:30")
   player.press("ny ")
-  player.wait()
-  player.wait_while_it_says("Sunshine is lifting")
-  verify(player.is_dry() and player.line().starts_with(shade), "the next day forgets the shower")
+  player.read_next("06:00", sunshine)
+  player.read_next("09:15", puffs)
+  verify(player.is_dry(), "the next day forgets the shower")
 }
 
 fn main() {

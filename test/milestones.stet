@@ -1,6 +1,7 @@
 // Plays days on which it's easy to mistake the breakthrough or the outflow, and reads the news.
 import ./helpers { verify }
-import ./player { Player, breakthrough, first_storm, outflow, shower, up }
+import ./player { Player, first_storm, up }
+import ./wording { breakthrough, outflow, puffs, shower, sunshine }
 
 // Starts a game at the dawn of this day, and lays these covers.
 fn on_day(seed: Int, day: Int, covers: Str) -> Player {
@@ -19,20 +20,23 @@ fn a_wisp_that_cannot_be_seen_is_no_breakthrough() {
   var player = on_day(290, 4, "ppppppppppppppmp")
   player.work_on([15], up)
   player.press(" ")
-  for clock in ["14:40", "15:33", "16:33"] {
-    player.wait_until(clock)
-    verify(player.line().starts_with(shower), "the lid is holding at {clock}")
-  }
+  player.read_next("06:00", sunshine)
+  player.read_next("10:55", puffs)
+  player.read_next("12:52", shower)
 
-  player.read_timed(breakthrough, "17:15", "17:30")
+  // The wisp is above the lid at 14:33, nearly three hours before the tower.
+  player.read_next("17:25", breakthrough("17:25"))
   verify_gauges_at_dusk(edit player, [0, 18, 98, 87, 29, 25, 55, 3, 12, 6, 1, 29, 107, 45, 206, 3])
 }
 
 fn the_first_tower_is_told_on_flat_ground_too() {
   var player = on_day(3177, 3, "pppmpppppppppppm")
   player.press(" ")
-  player.read_timed(breakthrough, "16:10", "16:25")
-  player.read_timed(outflow, "16:18", "16:38")
+  player.read_next("06:00", sunshine)
+  player.read_next("11:38", puffs)
+  player.read_next("13:15", shower)
+  player.read_next("16:19", breakthrough("16:19"))
+  player.read_next("16:44", outflow("16:28"))
   verify_gauges_at_dusk(edit player, [
     114, 104, 0, 136, 107, 18, 0, 57, 172, 182, 9, 75, 148, 1, 1, 25,
   ])
@@ -41,8 +45,10 @@ fn the_first_tower_is_told_on_flat_ground_too() {
 fn an_outflow_is_news_though_its_rain_dries_up() {
   var player = on_day(1020, 3, "fffffffffffffmmf")
   player.press(" ")
-  player.read_timed(breakthrough, "14:36", "14:56")
-  player.read_timed(outflow, "16:15", "16:45")
+  player.read_next("06:00", sunshine)
+  player.read_next("09:14", puffs)
+  player.read_next("14:51", breakthrough("14:51"))
+  player.read_next("16:26", outflow("16:26"))
   verify_gauges_at_dusk(edit player, [0; 16])
   player.verify_line(
     "20:00",
@@ -54,10 +60,13 @@ fn a_cool_hollow_is_no_outflow() {
   var player = Player(85, "ppppppfpfppfpfpp")
   player.work_on([7, 9, 12, 14], up + up)
   player.press(" ")
-  player.read_timed(breakthrough, "15:53", "16:13")
-  told = player.line()
-  player.wait_until("18:15")
-  player.verify_line("18:15", told)
+  player.read_next("06:00", sunshine)
+  player.read_next("07:44", puffs)
+  player.read_next("16:05", shower)
+  player.read_next("16:30", breakthrough("16:05"))
+
+  // At 17:45 a drop falls into air that has been lying cool over plot 13 since 16:05.
+  player.read_next("18:30", outflow("18:30"))
   verify_gauges_at_dusk(edit player, [0, 0, 0, 0, 0, 0, 85, 0, 67, 0, 0, 28, 1, 241, 12, 0])
 }
 
@@ -65,8 +74,11 @@ fn an_outflow_on_a_hill_is_told() {
   var player = Player(1, first_storm)
   player.work_on([3, 5, 8], up)
   player.press(" ")
-  player.read_timed(breakthrough, "13:31", "13:51")
-  player.read_timed(outflow, "13:50", "14:10")
+  player.read_next("06:00", sunshine)
+  player.read_next("08:32", puffs)
+  player.read_next("12:32", shower)
+  player.read_next("13:44", breakthrough("13:44"))
+  player.read_next("14:09", outflow("14:00"))
   player.wait_until("20:00")
   verify(player.runoff().words().has("6:+153"), "the garden in plot 6 ends with +153")
 }

@@ -1,6 +1,7 @@
 // Plays the first storm at both speeds and with interruptions, and reads each piece of news.
 import ./helpers { verify }
-import ./player { Player, breakthrough, first_storm, outflow, shade, shower, sunshine }
+import ./player { Player, first_storm }
+import ./wording { all_watered, breakthrough, dawn, outflow, puffs, shower, sunshine }
 
 const beats_in_ten_seconds = 200
 
@@ -13,14 +14,14 @@ fn fast_day_until_the_shower() -> Player {
 
 fn read_the_fast_morning(edit player: Player) {
   player.read_next("06:01", sunshine)
-  player.read_next("09:15", shade)
+  player.read_next("09:15", puffs)
   player.read_next("11:52", shower)
 }
 
 fn read_the_fast_afternoon(edit player: Player) {
   player.read_next("13:57", breakthrough("12:57"))
   player.read_next("16:02", outflow("13:53"))
-  player.read_next("20:00", "Every garden got a drink! Press n for the next day.")
+  player.read_next("20:00", all_watered)
   player.verify_dusk([0, 12, 85, 98, 16, 108, 232, 168, 19, 0, 8, 74, 19, 0, 18, 17], "", "3/3")
 }
 
@@ -37,7 +38,7 @@ fn slow_news_need_not_wait() {
   var player = Player(1, first_storm)
   player.press(" ")
   player.read_next("06:00", sunshine)
-  player.read_next("09:14", shade)
+  player.read_next("09:14", puffs)
   player.read_next("11:52", shower)
   player.read_next("12:57", breakthrough("12:57"))
   player.read_next("13:53", outflow("13:53"))
@@ -67,10 +68,7 @@ fn a_retry_drops_what_was_waiting() {
   var player = fast_day_until_the_shower()
   player.wait_until("13:00")
   player.press("r")
-  player.verify_line(
-    "06:00",
-    "Each garden (iii) wants 60 drops. Lay out fields and ponds, then press Space.",
-  )
+  player.verify_line("06:00", dawn)
   player.press(" ")
   read_the_fast_morning(edit player)
   read_the_fast_afternoon(edit player)

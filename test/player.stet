@@ -5,20 +5,10 @@ import /src/app { App }
 import /src/ground
 import /src/view
 import ./helpers { verify }
+import ./wording
 
 pub const up = "\x1b[A"
 pub const down = "\x1b[B"
-
-// How the line below the gauges starts while the lid holds.
-pub const sunshine = "Sunshine is lifting bubbles of warm, damp air. Heat saved: "
-pub const shade = "The warm lid is holding, and puffs only shade the ground. Heat saved: "
-pub const shower = "The warm lid is holding, but a shower has reached the ground. Heat saved: "
-
-pub fn breakthrough(clock: Str) -> Text { "A cloud broke through the lid at {clock}!" }
-
-pub fn outflow(clock: Str) -> Text {
-  "Cold outflow hit the ground at {clock}. It may lift new towers as it spreads."
-}
 
 // The ground that README.md suggests for seed 1.
 pub const first_storm = "ppfpfppfpppppppp"
@@ -92,11 +82,6 @@ pub fn Player.wait_until(edit self, clock: Str) {
   while @clock() != clock { @wait() }
 }
 
-// Waits for as long as the line has these first words, and the whole of the heat saved.
-pub fn Player.wait_while_it_says(edit self, words: Str) {
-  while @line().starts_with(words) and @line().ends_with("°") { @wait() }
-}
-
 // Waits for the line's words to change, and verifies when they did and what they are now.
 pub fn Player.read_next(edit self, clock: Str, words: Str) {
   before = @words()
@@ -104,19 +89,6 @@ pub fn Player.read_next(edit self, clock: Str, words: Str) {
   verify(
     @clock() == clock and @words() == words,
     "{clock} brings `{words}`, since {@clock()} brings `{@line()}`",
-  )
-}
-
-// Waits for the next piece of news that has a time in it, and verifies its words and that time.
-pub fn Player.read_timed(edit self, piece: fn(Str) -> Text, earliest: Str, latest: Str) {
-  before = @line()
-  while @game.is_running() and (@line() == before or not @line().contains(" at ")) { @wait() }
-  line = @line()
-  verify(
-    line.cut_text(" at ").1 is some(rest)
-      and line == piece(rest.first_bytes(5))
-      and earliest <= rest.first_bytes(5) <= latest,
-    "the news is `{piece(earliest)}` or as late as {latest}, since it's `{line}`",
   )
 }
 
@@ -183,9 +155,4 @@ pub fn Player.line(self) -> Text {
   rows[numbers + 1..keys].map(row => row.trim_end()).join(" ")
 }
 
-// Returns that line without the amount of heat saved.
-fn Player.words(self) -> Text {
-  line = @line()
-  (start, some(_)) = line.cut_text("Heat saved: ") else return line
-  "{start}Heat saved: "
-}
+fn Player.words(self) -> Text { wording.without_heat_saved(@line()) }

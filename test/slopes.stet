@@ -2,6 +2,7 @@
 // went.
 import ./helpers { verify }
 import ./player { Player, down, up }
+import ./wording { two_watered }
 
 fn water_runs_down_steps_and_round_the_edge() {
   var player = Player(2, "")
@@ -11,10 +12,7 @@ fn water_runs_down_steps_and_round_the_edge() {
   player.press("s ")
   player.wait_until("20:00")
   player.verify_dusk([51, 0, 157, 327, 109, 0, 0, 0, 0, 0, 0, 0, 0, 0, 255, 329], "2:+507", "2/3")
-  player.verify_line(
-    "20:00",
-    "2 of 3 got a drink. Hills can drain rain into gardens. Press r to retry.",
-  )
+  player.verify_line("20:00", two_watered)
   player.press("n")
   verify(player.screen.contains("Leave day 3 for good?"), "n asks")
 }

@@ -4,6 +4,7 @@ import tasks
 import extra/tui
 import ./helpers { verify }
 import ./player { first_storm }
+import ./wording
 
 // A line below the gauges, without the heat saved, and when it came on the screen.
 data Told { words: Text, at: MonotonicTime }
@@ -61,7 +62,7 @@ fn Tty.read_frames(edit self) {
 
 fn Tty.note_frame(edit self) {
   @rows = @pane.frame(0).text().lines().map(row => "{row}")
-  (words, _) = @rows[22].cut_text(" Heat saved: ")
+  words = wording.without_heat_saved(@rows[22])
   if not (@told.last() is some(last) and last.words == words) {
     @told.push(Told { words, at: Clock.monotonic() })
   }
