@@ -1,6 +1,7 @@
 // Plays days whose milestones come close together, and reads each piece of news.
 import ./helpers { verify }
-import ./player { Player, up }
+import ./keys { up }
+import ./player { Player }
 import ./wording { breakthrough, outflow, puffs, shower, sunshine, two_watered }
 
 const three_fields = "pppppppfpfppfppp"
@@ -15,9 +16,7 @@ fn a_breakthrough_goes_before_its_outflow() {
 }
 
 fn a_drop_just_after_the_breakthrough_is_no_shower() {
-  var player = Player(1, "")
-  player.press("nynyny")
-  player.lay("pppfpfppfppfpppp")
+  var player = Player(1, "pppfpfppfppfpppp", day: 4)
   player.press(" ")
   player.wait_until("11:00")
   player.read_next("12:50", breakthrough("12:50"))

@@ -1,10 +1,11 @@
 // Plays the first storm, whose shower comes before its breakthrough, and reads the news.
+import ./first_storm
 import ./helpers { verify }
-import ./player { Player, first_storm }
+import ./player { Player }
 import ./wording { all_watered, breakthrough, puffs, shower, sunshine }
 
 fn a_shower_is_news_from_its_first_drop() {
-  var player = Player(1, first_storm)
+  var player = Player(first_storm.seed, first_storm.covers)
   player.press(" ")
   player.wait_until("11:00")
   verify(player.is_dry(), "the morning is dry")
@@ -22,16 +23,12 @@ fn a_shower_is_news_from_its_first_drop() {
   player.wait_until("13:00")
   player.verify_line("13:00", breakthrough("12:57"))
 
-  player.wait_until("20:00")
+  player.finish_day(first_storm.gauges_at_dusk)
   player.verify_line("20:00", all_watered)
-  verify(
-    player.gauges() == [0, 12, 85, 98, 16, 108, 232, 168, 19, 0, 8, 74, 19, 0, 18, 17],
-    "the same seed and work give the same gauges",
-  )
 }
 
 fn a_new_dawn_forgets_the_shower() {
-  var player = Player(1, first_storm)
+  var player = Player(first_storm.seed, first_storm.covers)
   player.press(" ")
   player.wait_until("11:00")
   first_try = copy player.screen

@@ -1,6 +1,8 @@
 // Presses n partway through a day, at a dusk that's won and at one that's lost.
+import ./first_storm
 import ./helpers { verify }
-import ./player { Player, first_storm }
+import ./keys { left }
+import ./player { Player }
 
 const leave_day_1 = "Leave day 1 for good? Press y for day 2, or any other key to stay."
 const leave_day_2 = "Leave day 2 for good? Press y for day 3, or any other key to stay."
@@ -23,7 +25,7 @@ fn ask_and_stay(edit player: Player, key: Str) {
 }
 
 fn only_a_won_dusk_is_left_without_asking() {
-  var player = Player(1, first_storm)
+  var player = Player(first_storm.seed, first_storm.covers)
   player.press("s ")
   player.wait_until("13:30")
   ask_and_stay(edit player, "r")
@@ -35,7 +37,7 @@ fn only_a_won_dusk_is_left_without_asking() {
 
   player.wait_until("20:00")
   verify(
-    player.gauges() == [0, 12, 85, 98, 16, 108, 232, 168, 19, 0, 8, 74, 19, 0, 18, 17],
+    player.gauges() == first_storm.gauges_at_dusk,
     "dusk brings the same gauges as if the player had never asked",
   )
 
@@ -50,7 +52,7 @@ fn a_lost_dusk_asks() {
   player.press("s ")
   player.wait_until("20:00")
   verify(player.screen.contains("Gardens 0/3"), "untouched ground loses the day")
-  player.press("\x1b[D".repeat(player.game.cursor))
+  player.press(left.repeat(player.game.cursor))
   ask_and_stay(edit player, "p")
   verify_not_asking(player, "Day 1  20:00 dusk    Plot 1: meadow")
   player.press("ny")

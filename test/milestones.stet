@@ -1,23 +1,12 @@
 // Plays days on which it's easy to mistake the breakthrough or the outflow, and reads the news.
+import ./first_storm
 import ./helpers { verify }
-import ./player { Player, first_storm, up }
+import ./keys { up }
+import ./player { Player }
 import ./wording { breakthrough, outflow, puffs, shower, sunshine }
 
-// Starts a game at the dawn of this day, and lays these covers.
-fn on_day(seed: Int, day: Int, covers: Str) -> Player {
-  var player = Player(seed, "")
-  player.press("ny".repeat(day - 1))
-  player.lay(covers)
-  player
-}
-
-fn verify_gauges_at_dusk(edit player: Player, gauges: [Int]) {
-  player.wait_until("20:00")
-  verify(player.gauges() == gauges, "the gauges are {gauges}, since they're {player.gauges()}")
-}
-
 fn a_wisp_that_cannot_be_seen_is_no_breakthrough() {
-  var player = on_day(290, 4, "ppppppppppppppmp")
+  var player = Player(290, "ppppppppppppppmp", day: 4)
   player.work_on([15], up)
   player.press(" ")
   player.read_next("06:00", sunshine)
@@ -26,30 +15,28 @@ fn a_wisp_that_cannot_be_seen_is_no_breakthrough() {
 
   // The wisp is above the lid at 14:33, nearly three hours before the tower.
   player.read_next("17:25", breakthrough("17:25"))
-  verify_gauges_at_dusk(edit player, [0, 18, 98, 87, 29, 25, 55, 3, 12, 6, 1, 29, 107, 45, 206, 3])
+  player.finish_day([0, 18, 98, 87, 29, 25, 55, 3, 12, 6, 1, 29, 107, 45, 206, 3])
 }
 
 fn the_first_tower_is_told_on_flat_ground_too() {
-  var player = on_day(3177, 3, "pppmpppppppppppm")
+  var player = Player(3177, "pppmpppppppppppm", day: 3)
   player.press(" ")
   player.read_next("06:00", sunshine)
   player.read_next("11:38", puffs)
   player.read_next("13:15", shower)
   player.read_next("16:19", breakthrough("16:19"))
   player.read_next("16:44", outflow("16:28"))
-  verify_gauges_at_dusk(edit player, [
-    114, 104, 0, 136, 107, 18, 0, 57, 172, 182, 9, 75, 148, 1, 1, 25,
-  ])
+  player.finish_day([114, 104, 0, 136, 107, 18, 0, 57, 172, 182, 9, 75, 148, 1, 1, 25])
 }
 
 fn an_outflow_is_news_though_its_rain_dries_up() {
-  var player = on_day(1020, 3, "fffffffffffffmmf")
+  var player = Player(1020, "fffffffffffffmmf", day: 3)
   player.press(" ")
   player.read_next("06:00", sunshine)
   player.read_next("09:14", puffs)
   player.read_next("14:51", breakthrough("14:51"))
   player.read_next("16:26", outflow("16:26"))
-  verify_gauges_at_dusk(edit player, [0; 16])
+  player.finish_day([0; 16])
   player.verify_line(
     "20:00",
     "The storm was weak. Ponds feed it, and fields start it sooner. Press r to retry.",
@@ -67,11 +54,11 @@ fn a_cool_hollow_is_no_outflow() {
 
   // At 17:45 a drop falls into air that has been lying cool over plot 13 since 16:05.
   player.read_next("18:30", outflow("18:30"))
-  verify_gauges_at_dusk(edit player, [0, 0, 0, 0, 0, 0, 85, 0, 67, 0, 0, 28, 1, 241, 12, 0])
+  player.finish_day([0, 0, 0, 0, 0, 0, 85, 0, 67, 0, 0, 28, 1, 241, 12, 0])
 }
 
 fn an_outflow_on_a_hill_is_told() {
-  var player = Player(1, first_storm)
+  var player = Player(first_storm.seed, first_storm.covers)
   player.work_on([3, 5, 8], up)
   player.press(" ")
   player.read_next("06:00", sunshine)

@@ -1,12 +1,13 @@
 // Plays the first storm at both speeds and with interruptions, and reads each piece of news.
+import ./first_storm
 import ./helpers { verify }
-import ./player { Player, first_storm }
+import ./player { Player }
 import ./wording { all_watered, breakthrough, dawn, outflow, puffs, shower, sunshine }
 
 const beats_in_ten_seconds = 200
 
 fn fast_day_until_the_shower() -> Player {
-  var player = Player(1, first_storm)
+  var player = Player(first_storm.seed, first_storm.covers)
   player.press("s ")
   read_the_fast_morning(edit player)
   player
@@ -22,7 +23,7 @@ fn read_the_fast_afternoon(edit player: Player) {
   player.read_next("13:57", breakthrough("12:57"))
   player.read_next("16:02", outflow("13:53"))
   player.read_next("20:00", all_watered)
-  player.verify_dusk([0, 12, 85, 98, 16, 108, 232, 168, 19, 0, 8, 74, 19, 0, 18, 17], "", "3/3")
+  player.verify_dusk(first_storm.gauges_at_dusk, "", "3/3")
 }
 
 fn fast_news_waits_its_turn() {
@@ -35,7 +36,7 @@ fn fast_news_waits_its_turn() {
 }
 
 fn slow_news_need_not_wait() {
-  var player = Player(1, first_storm)
+  var player = Player(first_storm.seed, first_storm.covers)
   player.press(" ")
   player.read_next("06:00", sunshine)
   player.read_next("09:14", puffs)

@@ -5,13 +5,8 @@ import /src/app { App }
 import /src/ground
 import /src/view
 import ./helpers { verify }
+import ./keys
 import ./wording
-
-pub const up = "\x1b[A"
-pub const down = "\x1b[B"
-
-// The ground that README.md suggests for seed 1.
-pub const first_storm = "ppfpfppfpppppppp"
 
 pub type Player {
   pub readonly game: App,
@@ -21,24 +16,23 @@ pub type Player {
   pub readonly screen: Text = "",
 }
 
-// Starts a game, and lays these covers.
-pub fn Player.new(seed: Int, covers: Str, support: ColorSupport = :true_color) -> Player {
+// Starts a game, goes on to the dawn of this day, and lays these covers.
+pub fn Player.new(
+  seed: Int,
+  covers: Str,
+  support: ColorSupport = :true_color,
+  day: Int = 1,
+) -> Player {
   var player = Player { game: App.new(seed), session: ui.Session.new((80, 24)), support }
-  player.lay(covers)
+  player.press("ny".repeat(day - 1))
+  player.press(keys.to_lay(covers, cursor_plot: player.game.cursor + 1))
   player
 }
 
-// Presses one of these keys on each plot, from plot 1. Gardens ignore theirs.
-pub fn Player.lay(edit self, covers: Str) {
-  var keys = "\x1b[D".repeat(@game.cursor)
-  for cover in covers.chars { keys.add("{cover}\x1b[C") }
-  @press(keys)
-}
-
 // Presses these keys on each of these plots, which are numbered as on the screen.
-pub fn Player.work_on(edit self, plots: [Int], keys: Str) {
+pub fn Player.work_on(edit self, plots: [Int], work: Str) {
   for plot in plots {
-    @press("\x1b[C".repeat((plot - 1 - @game.cursor).floor_mod(ground.plot_count)) + keys)
+    @press(keys.right.repeat((plot - 1 - @game.cursor).floor_mod(ground.plot_count)) + work)
   }
 }
 
@@ -48,8 +42,8 @@ pub fn Player.change_terminal(edit self, size: (Int, Int), support: ColorSupport
   @press("")
 }
 
-pub fn Player.press(edit self, keys: Str) {
-  @session.send_keys(keys, uses_alt: false)
+pub fn Player.press(edit self, typed: Str) {
+  @session.send_keys(typed, uses_alt: false)
   @screen = @session
     .render((edit provider) => with ui.View = edit provider { view.show(edit @game, @support) })
     .text()
@@ -99,9 +93,19 @@ pub fn Player.verify_line(self, clock: Str, line: Str) {
   )
 }
 
+// Plays on until dusk, which has to bring these gauges.
+pub fn Player.finish_day(edit self, gauges: [Int]) {
+  @wait_until("20:00")
+  @verify_gauges(gauges)
+}
+
+fn Player.verify_gauges(self, gauges: [Int]) {
+  verify(@gauges() == gauges, "the gauges are {gauges}, since they're {@gauges()}")
+}
+
 pub fn Player.verify_dusk(self, gauges: [Int], runoff: Str, score: Str) {
   verify(@screen.contains("20:00 dusk"), "it's dusk")
-  verify(@gauges() == gauges, "the gauges are {gauges}, since they're {@gauges()}")
+  @verify_gauges(gauges)
   verify(@runoff() == runoff, "the runoff is `{runoff}`, since it's `{@runoff()}`")
   verify(@screen.contains("Gardens {score}"), "the score is {score}")
 }

@@ -1,6 +1,8 @@
 // Plays whole days with hills beside the gardens, and reads the runoff off the screen.
+import ./first_storm
 import ./helpers { verify }
-import ./player { Player, down, first_storm, up }
+import ./keys { down, up }
+import ./player { Player }
 
 fn has_trickle(player: Player) -> Bool {
   player.screen.contains("≈") or player.screen.contains("•")
@@ -30,7 +32,7 @@ fn play_the_hills(edit player: Player) {
 }
 
 fn hills_win_a_day_by_runoff() {
-  var player = Player(1, first_storm)
+  var player = Player(first_storm.seed, first_storm.covers)
   player.work_on(hills, up)
   player.press("s ")
   play_the_hills(edit player)
@@ -41,7 +43,7 @@ fn hills_win_a_day_by_runoff() {
 }
 
 fn runoff_outlasts_its_hills_but_not_a_retry() {
-  var player = Player(1, first_storm)
+  var player = Player(first_storm.seed, first_storm.covers)
   player.work_on(hills, up)
   player.press("s ")
   player.wait_until("20:00")
@@ -59,7 +61,7 @@ fn runoff_outlasts_its_hills_but_not_a_retry() {
 }
 
 fn flat_ground_has_no_runoff() {
-  var player = Player(1, first_storm)
+  var player = Player(first_storm.seed, first_storm.covers)
   player.press("s ")
   while not player.game.sky.is_dusk() {
     player.wait()
@@ -67,7 +69,7 @@ fn flat_ground_has_no_runoff() {
     verify(player.runoff() == "", "flat ground has no runoff")
   }
 
-  player.verify_dusk([0, 12, 85, 98, 16, 108, 232, 168, 19, 0, 8, 74, 19, 0, 18, 17], "", "3/3")
+  player.verify_dusk(first_storm.gauges_at_dusk, "", "3/3")
 }
 
 fn main() {

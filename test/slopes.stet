@@ -1,13 +1,12 @@
 // Plays whole days on steps, terraces and hills that are raised late, and reads where the rain
 // went.
 import ./helpers { verify }
-import ./player { Player, down, up }
+import ./keys { down, up }
+import ./player { Player }
 import ./wording { two_watered }
 
 fn water_runs_down_steps_and_round_the_edge() {
-  var player = Player(2, "")
-  player.press("nyny")
-  player.lay("fppfpfpfppppppff")
+  var player = Player(2, "fppfpfpfppppppff", day: 3)
   player.work_on([15, 15, 15, 16, 16, 1], up)
   player.press("s ")
   player.wait_until("20:00")
@@ -32,9 +31,7 @@ fn water_stops_on_a_terrace_or_in_a_hollow() {
 
 fn a_late_hill_drains_only_what_lands_on_it_later() {
   gauges = [0, 0, 60, 86, 126, 65, 0, 0, 85, 277, 50, 2, 2, 24, 200, 32]
-  var player = Player(1, "")
-  player.press("nynyny")
-  player.lay("pppfpfppfppfpppp")
+  var player = Player(1, "pppfpfppfppfpppp", day: 4)
   player.press("s ")
   player.wait_until("20:00")
   player.verify_dusk(gauges, "", "2/3")

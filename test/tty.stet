@@ -2,8 +2,8 @@
 import exec
 import tasks
 import extra/tui
+import ./first_storm
 import ./helpers { verify }
-import ./player { first_storm }
 import ./wording
 
 // A line below the gauges, without the heat saved, and when it came on the screen.
@@ -38,7 +38,7 @@ pub fn Tty.new(keys: Str, replies: Bool) -> Tty {
   var tty = Tty { child, replies }
   while tty.rows.is_empty() { tty.read_frames() }
   tty.press("\x1b[D".repeat(7))
-  for cover in first_storm.chars { tty.press("{cover}\x1b[C") }
+  for cover in first_storm.covers.chars { tty.press("{cover}\x1b[C") }
   tty.press(keys)
   tty
 }
@@ -96,7 +96,7 @@ pub fn Tty.verify_the_rest_of_the_day(edit self) {
   )
   verify(outflow.at - breakthrough.at >= 4s, "the breakthrough loses a second at most")
   verify(
-    @rows[21].words().list().join(" ") == "0 12 85 98 16 108 232 168 19 0 8 74 19 0 18 17",
+    @rows[21].words().map(word => "{word}") == first_storm.gauges_at_dusk.map(count => "{count}"),
     "a stall changes no weather",
   )
 }
