@@ -9,7 +9,7 @@ limits src/main.stet
 
 // These scripts time how long the built program leaves its news on the screen.
 limits test/stall.stet
-  only test/tty, deps/extra.term_ui may use Clock
+  only test/timed_storm, deps/extra.term_ui may use Clock
 
 limits slow/stalls.stet
-  only test/tty, deps/extra.term_ui may use Clock
+  only test/timed_storm, deps/extra.term_ui may use Clock

@@ -2,13 +2,13 @@
 //
 //     stet build && PROGRAM=tmp/main stet run slow/stalls.stet
 import tasks
-import /test/tty { Tty }
+import /test/timed_storm { TimedStorm }
 
 fn the_storm_waits(keys: Str, from: Str, length: Duration, back_by: Str, replies: Bool) {
-  var tty = Tty(keys, replies)
-  tty.wait_until(from)
-  tty.stall(length, back_by)
-  tty.verify_the_rest_of_the_day()
+  var storm = TimedStorm(keys, replies)
+  storm.wait_until(from)
+  storm.stall(length, back_by)
+  storm.verify_the_rest_of_the_day()
 }
 
 fn main() {

@@ -1,46 +1,21 @@
-// Types into the built program, PROGRAM, on a terminal of its own, and checks what it draws.
+// Types into the built program, and checks what it draws.
 //
 // Keep this to starting, a key or two and quitting. Test whole screens with a ui.Session.
-import exec
-import net
-import settings
-import tasks
-import extra/tui
-
-// Plays the program's output on `screen`, which is a terminal emulator, until that shows `text`.
-fn wait_for(terminal: net.Conn, edit screen: tui.Pane, text: Str) {
-  while not screen.frame(0).text().contains(text) {
-    output = tasks.limit_waits(10s, () => terminal.next()) catch _ { none }
-    _ = screen.push(output else panic("it didn't show {text}, but {screen.frame(0).text()}"))
-  }
-}
+import ./helpers { verify }
+import ./keys
+import ./tty { Tty }
 
 fn main() {
-  program = settings.program("PROGRAM") else panic("PROGRAM isn't set")
-  options = exec.Start {
-    input: :terminal,
-    output: :terminal,
-    rows: 24,
-    columns: 80,
-    input_permit: exec.any_input(),
-  }
-
-  :started(child) = exec.start(program, options) else panic("it didn't start")
-  terminal = Exec.stream(child, :input) else panic("it has no terminal")
-  var screen = tui.Pane.new(80, 24, 0)
-  wait_for(terminal, edit screen, "Plot 8:")
+  var tty = Tty(seed: none, has_true_color: false, replies: false)
 
   // The first plot is never a garden.
-  terminal.add("\x1b[D".repeat(7).bytes)
-  terminal.add("f".bytes)
-  wait_for(terminal, edit screen, "Plot 1: dark field")
-  terminal.add("s ".bytes)
-  wait_for(terminal, edit screen, "Day 1  07:")
-  terminal.add("n".bytes)
-  wait_for(terminal, edit screen, "Leave day 1 for good?")
-  terminal.add("q".bytes)
-
-  // Read to the end, since it can't end while the terminal's buffer is full.
-  while tasks.limit_waits(10s, () => terminal.next()) is not none {}
-  if not exec.wait_for_end(child) is :exited(0) { panic("it didn't end cleanly") }
+  tty.lay("f")
+  tty.press(keys.left)
+  tty.wait_for("Plot 1: dark field")
+  tty.press("s ")
+  tty.wait_for("Day 1  07:")
+  tty.press("n")
+  tty.wait_for("Leave day 1 for good?")
+  tty.press("q")
+  verify(tty.wait_for_end() is :exited(0), "it ends cleanly")
 }

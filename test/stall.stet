@@ -2,21 +2,21 @@
 import exec
 import tasks
 import ./helpers { verify }
-import ./tty { Tty }
+import ./timed_storm { TimedStorm }
 
 fn the_breakthrough_waits_for_the_terminal(replies: Bool) {
-  var tty = Tty("s ", replies)
-  tty.wait_until("13:42")
-  tty.stall(7s, back_by: "14:07")
-  tty.verify_the_rest_of_the_day()
+  var storm = TimedStorm("s ", replies)
+  storm.wait_until("13:42")
+  storm.stall(7s, back_by: "14:07")
+  storm.verify_the_rest_of_the_day()
 }
 
 fn a_signal_ends_a_stalled_game(replies: Bool) {
-  var tty = Tty("s ", replies)
-  tty.wait_until("06:10")
+  var storm = TimedStorm("s ", replies)
+  storm.wait_until("06:10")
   _ = tasks.sleep(2s)
-  verify(Exec.signal(tty.child, :term, false) is :done, "the signal is sent")
-  ending = tasks.limit_waits(20s, () => exec.wait_for_end(tty.child))
+  verify(Exec.signal(storm.tty.child, :term, false) is :done, "the signal is sent")
+  ending = tasks.limit_waits(20s, () => exec.wait_for_end(storm.tty.child))
   verify(ending is :killed(15), "SIGTERM ends a stalled game")
 }
 

@@ -1,10 +1,13 @@
-// Plays the first storm at both speeds and with interruptions, and reads each piece of news.
+// Checks that each piece of news waits its turn and gets its five seconds, and that dusk and dawn
+// drop whatever is waiting.
 import ./first_storm
 import ./helpers { verify }
+import ./keys { up }
 import ./player { Player }
-import ./wording { all_watered, breakthrough, dawn, outflow, puffs, shower, sunshine }
+import ./wording { all_watered, breakthrough, dawn, outflow, puffs, shower, sunshine, two_watered }
 
 const beats_in_ten_seconds = 200
+const three_fields = "pppppppfpfppfppp"
 
 fn fast_day_until_the_shower() -> Player {
   var player = Player(first_storm.seed, first_storm.covers)
@@ -45,6 +48,14 @@ fn slow_news_need_not_wait() {
   player.read_next("13:53", outflow("13:53"))
 }
 
+fn a_mix_of_speeds_adds_up() {
+  var player = fast_day_until_the_shower()
+  player.wait_until("12:52")
+  player.press("s")
+  player.read_next("13:05", breakthrough("12:57"))
+  player.read_next("13:53", outflow("13:53"))
+}
+
 fn the_seconds_count_only_while_the_weather_runs() {
   var player = fast_day_until_the_shower()
   player.wait_until("13:00")
@@ -57,12 +68,25 @@ fn the_seconds_count_only_while_the_weather_runs() {
   read_the_fast_afternoon(edit player)
 }
 
-fn a_mix_of_speeds_adds_up() {
-  var player = fast_day_until_the_shower()
-  player.wait_until("12:52")
-  player.press("s")
-  player.read_next("13:05", breakthrough("12:57"))
-  player.read_next("13:53", outflow("13:53"))
+fn a_breakthrough_goes_before_its_outflow() {
+  var player = Player(7, three_fields)
+  player.press(" ")
+  player.wait_until("11:00")
+  player.read_next("12:04", shower)
+  player.read_next("12:32", breakthrough("12:32"))
+  player.read_next("12:57", outflow("12:35"))
+}
+
+fn dusk_drops_what_was_waiting() {
+  var player = Player(3, three_fields)
+  player.work_on([8, 10, 13], up + up)
+  player.press("s ")
+  player.read_next("06:01", sunshine)
+  player.read_next("08:06", puffs)
+  player.read_next("16:22", shower)
+  player.read_next("18:27", breakthrough("17:02"))
+  player.read_next("20:00", two_watered)
+  verify(player.game.diary.outflow is not none, "there was an outflow to tell")
 }
 
 fn a_retry_drops_what_was_waiting() {
@@ -75,10 +99,31 @@ fn a_retry_drops_what_was_waiting() {
   read_the_fast_afternoon(edit player)
 }
 
+fn a_new_dawn_forgets_the_shower() {
+  var player = Player(first_storm.seed, first_storm.covers)
+  player.press(" ")
+  player.wait_until("11:00")
+  first_try = copy player.screen
+  player.wait_until("12:30")
+  verify(player.line().starts_with(shower), "there's a shower to forget")
+  player.press("r ")
+  player.wait_until("11:00")
+  verify(player.screen == first_try, "trying the day again forgets the shower")
+
+  player.wait_until("12:30")
+  player.press("ny ")
+  player.read_next("06:00", sunshine)
+  player.read_next("09:15", puffs)
+  verify(player.is_dry(), "the next day forgets the shower")
+}
+
 fn main() {
   fast_news_waits_its_turn()
   slow_news_need_not_wait()
-  the_seconds_count_only_while_the_weather_runs()
   a_mix_of_speeds_adds_up()
+  the_seconds_count_only_while_the_weather_runs()
+  a_breakthrough_goes_before_its_outflow()
+  dusk_drops_what_was_waiting()
   a_retry_drops_what_was_waiting()
+  a_new_dawn_forgets_the_shower()
 }

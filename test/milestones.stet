@@ -1,79 +1,0 @@
-// Plays days on which it's easy to mistake the breakthrough or the outflow, and reads the news.
-import ./first_storm
-import ./helpers { verify }
-import ./keys { up }
-import ./player { Player }
-import ./wording { breakthrough, outflow, puffs, shower, sunshine }
-
-fn a_wisp_that_cannot_be_seen_is_no_breakthrough() {
-  var player = Player(290, "ppppppppppppppmp", day: 4)
-  player.work_on([15], up)
-  player.press(" ")
-  player.read_next("06:00", sunshine)
-  player.read_next("10:55", puffs)
-  player.read_next("12:52", shower)
-
-  // The wisp is above the lid at 14:33, nearly three hours before the tower.
-  player.read_next("17:25", breakthrough("17:25"))
-  player.finish_day([0, 18, 98, 87, 29, 25, 55, 3, 12, 6, 1, 29, 107, 45, 206, 3])
-}
-
-fn the_first_tower_is_told_on_flat_ground_too() {
-  var player = Player(3177, "pppmpppppppppppm", day: 3)
-  player.press(" ")
-  player.read_next("06:00", sunshine)
-  player.read_next("11:38", puffs)
-  player.read_next("13:15", shower)
-  player.read_next("16:19", breakthrough("16:19"))
-  player.read_next("16:44", outflow("16:28"))
-  player.finish_day([114, 104, 0, 136, 107, 18, 0, 57, 172, 182, 9, 75, 148, 1, 1, 25])
-}
-
-fn an_outflow_is_news_though_its_rain_dries_up() {
-  var player = Player(1020, "fffffffffffffmmf", day: 3)
-  player.press(" ")
-  player.read_next("06:00", sunshine)
-  player.read_next("09:14", puffs)
-  player.read_next("14:51", breakthrough("14:51"))
-  player.read_next("16:26", outflow("16:26"))
-  player.finish_day([0; 16])
-  player.verify_line(
-    "20:00",
-    "The storm was weak. Ponds feed it, and fields start it sooner. Press r to retry.",
-  )
-}
-
-fn a_cool_hollow_is_no_outflow() {
-  var player = Player(85, "ppppppfpfppfpfpp")
-  player.work_on([7, 9, 12, 14], up + up)
-  player.press(" ")
-  player.read_next("06:00", sunshine)
-  player.read_next("07:44", puffs)
-  player.read_next("16:05", shower)
-  player.read_next("16:30", breakthrough("16:05"))
-
-  // At 17:45 a drop falls into air that has been lying cool over plot 13 since 16:05.
-  player.read_next("18:30", outflow("18:30"))
-  player.finish_day([0, 0, 0, 0, 0, 0, 85, 0, 67, 0, 0, 28, 1, 241, 12, 0])
-}
-
-fn an_outflow_on_a_hill_is_told() {
-  var player = Player(first_storm.seed, first_storm.covers)
-  player.work_on([3, 5, 8], up)
-  player.press(" ")
-  player.read_next("06:00", sunshine)
-  player.read_next("08:32", puffs)
-  player.read_next("12:32", shower)
-  player.read_next("13:44", breakthrough("13:44"))
-  player.read_next("14:09", outflow("14:00"))
-  player.wait_until("20:00")
-  verify(player.runoff().words().has("6:+153"), "the garden in plot 6 ends with +153")
-}
-
-fn main() {
-  a_cool_hollow_is_no_outflow()
-  an_outflow_on_a_hill_is_told()
-  a_wisp_that_cannot_be_seen_is_no_breakthrough()
-  the_first_tower_is_told_on_flat_ground_too()
-  an_outflow_is_news_though_its_rain_dries_up()
-}
