@@ -23,6 +23,14 @@ test "q quits, and the terminal is put back" {
   expect Stdout.out.contains("dark field")
 }
 
+test "q quits from the end of the help in the smallest window" {
+  run_as_written()
+  (Terminal.columns, Terminal.rows) = (48, 12)
+  Stdin.after(1s, "?" + "\x1b[6~".repeat(3))
+  Stdin.after(2s, "q")
+  expect main() == 0
+}
+
 // Returns all that's drawn while the player looks at the first few days' gardens.
 fn first_days(seed: Str) -> List<u8> {
   Env.arguments = ["--seed", "{seed}"]

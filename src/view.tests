@@ -10,6 +10,7 @@ const up = "\x1b[A"
 const down = "\x1b[B"
 const right = "\x1b[C"
 const left = "\x1b[D"
+const page_down = "\x1b[6~"
 
 // This game's first gardens are away from the cursor.
 const seed = 1
@@ -198,6 +199,19 @@ test "n asks at dawn, and only then does y start the next day" {
   expect player.gardens() == [6, 9, 10]
 }
 
+test "the next day's gardens replace their plots, and the cursor and the speed stay" {
+  var player = Player()
+  expect player.press("{right}f{up}{up}").contains("Plot 9: dark field on a hill <>")
+  dawn = player.press("sny")
+  expect dawn.starts_with("Day 2  06:00 paused  Plot 9: garden")
+  expect not dawn.contains("<") and not dawn.contains(">")
+  expect [4, 7].all(number => player.app.ground.plots[number - 1].cover is :meadow)
+  expect player.press("f") == dawn and player.press(up) == dawn
+  _ = player.press(" ")
+  player.wait(4)
+  expect player.screen().starts_with("Day 2  06:05 fast")
+}
+
 test "any other key closes the question, and does nothing else" {
   key = each("f", up, right, " ", "s", "r", "?", "n", "x", "\r", "\x1b", "\t", "Y", "\x19", "\x1a")
   var player = Player()
@@ -260,6 +274,14 @@ test "the help says when n asks, and still fits in 80 by 24" {
   words = boxed(screen_after("?"))
   expect words.contains("asks first unless the day is over and won")
   expect words.ends_with("Press ? or Esc to go back.")
+}
+
+test "the help scrolls in the smallest window, and q quits from it" {
+  var player = Player((48, 12))
+  expect not player.press("?").contains("Press ? or Esc to go back.")
+  expect player.press(page_down.repeat(3)).contains("Press ? or Esc to go back.")
+  _ = player.press("q")
+  expect player.session.has_quit()
 }
 
 test "the help explains runoff, the marks and the + number" {

@@ -1,8 +1,9 @@
-// Plays a whole first day through the real view, and reads the result off the screen.
+// Plays whole first days through the real view, and reads the result off the screen.
+import ./first_storm
 import ./helpers { verify }
 import ./player { Player }
 
-fn main() {
+fn prepared_ground_wins_the_day() {
   // Fields beside the gardens, and ponds everywhere else.
   var player = Player(1, "ppffffffpppppppp")
   player.press("s ")
@@ -27,4 +28,30 @@ fn main() {
     screen.contains("Every garden got a drink!") and screen.contains("✿"),
     "the gardens flower",
   )
+}
+
+fn dusk_stands_still_until_a_retry() {
+  var player = Player(first_storm.seed, first_storm.covers)
+  dawn = copy player.screen
+  player.press("s ")
+  player.finish_day(first_storm.gauges_at_dusk)
+  dusk = copy player.screen
+  for _ in 0..2 {
+    player.press(" ")
+    player.idle(beats: 2)
+    verify(player.screen == dusk, "Space changes nothing at dusk")
+  }
+
+  player.press("r")
+  screen = player.screen
+  verify(screen.starts_with("Day 1  06:00 paused") and screen == dawn, "r brings the same dawn")
+  verify(
+    screen.contains("Gardens 0/3") and not screen.contains("✿") and player.is_dry(),
+    "r clears the score, the flowers and the gauges",
+  )
+}
+
+fn main() {
+  prepared_ground_wins_the_day()
+  dusk_stands_still_until_a_retry()
 }

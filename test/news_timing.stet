@@ -6,7 +6,7 @@ import ./keys { up }
 import ./player { Player }
 import ./wording { all_watered, breakthrough, dawn, outflow, puffs, shower, sunshine, two_watered }
 
-const beats_in_ten_seconds = 200
+const beats_per_second = 20
 const three_fields = "pppppppfpfppfppp"
 
 fn fast_day_until_the_shower() -> Player {
@@ -61,10 +61,23 @@ fn the_seconds_count_only_while_the_weather_runs() {
   player.wait_until("13:00")
   for key in [" ", "?", "n"] {
     player.press(key)
-    player.idle(beats_in_ten_seconds)
+    player.idle(10 * beats_per_second)
     player.press(key)
   }
 
+  read_the_fast_afternoon(edit player)
+}
+
+fn the_news_waits_in_a_window_that_is_too_small() {
+  var player = fast_day_until_the_shower()
+  player.wait_until("13:00")
+  player.change_terminal((30, 8), :true_color)
+  player.idle(5 * beats_per_second)
+  player.change_terminal((120, 40), :true_color)
+  verify(
+    player.screen.starts_with("Day 1  13:00 fast") and player.line().starts_with(shower),
+    "the day runs on from 13:00, with the shower on the line",
+  )
   read_the_fast_afternoon(edit player)
 }
 
@@ -122,6 +135,7 @@ fn main() {
   slow_news_need_not_wait()
   a_mix_of_speeds_adds_up()
   the_seconds_count_only_while_the_weather_runs()
+  the_news_waits_in_a_window_that_is_too_small()
   a_breakthrough_goes_before_its_outflow()
   dusk_drops_what_was_waiting()
   a_retry_drops_what_was_waiting()

@@ -48,7 +48,8 @@ pub fn Player.press(edit self, typed: Str) {
     .render((edit provider) => with ui.View = edit provider { view.show(edit @game, @support) })
     .text()
 
-  if @game.is_showing_help { return }  // It covers the gauges and the line.
+  // The help covers the gauges and the line, and a window that's too narrow has neither.
+  if @game.is_showing_help or @width < 48 { return }
 
   // These hold for all the other screens of every day that a script plays.
   if @is_dry() {

@@ -1,11 +1,23 @@
-// Types into the built program, and checks what it draws.
+// Runs the built program, and checks what it prints and draws.
 //
 // Keep this to starting, a key or two and quitting. Test whole screens with a ui.Session.
+import exec
 import ./helpers { verify }
 import ./keys
 import ./tty { Tty }
 
-fn main() {
+fn the_options_need_no_terminal() {
+  program = Env.get("PROGRAM") else panic("PROGRAM isn't set")
+  refused = exec.run("{program} --seed x", timeout: 10s)
+  verify(
+    refused.status is :exited(2)
+      and refused.error == "thunderhead: --seed has to be an integer (see --help)\n".bytes,
+    "a seed that isn't a number is refused",
+  )
+  verify(exec.output("{program} --help", timeout: 10s).contains("--seed N"), "--help lists --seed")
+}
+
+fn a_game_starts_runs_and_quits() {
   var tty = Tty(seed: none, has_true_color: false, replies: false)
 
   // The first plot is never a garden.
@@ -18,4 +30,9 @@ fn main() {
   tty.wait_for("Leave day 1 for good?")
   tty.press("q")
   verify(tty.wait_for_end() is :exited(0), "it ends cleanly")
+}
+
+fn main() {
+  the_options_need_no_terminal()
+  a_game_starts_runs_and_quits()
 }

@@ -97,6 +97,18 @@ fn water_stops_on_a_terrace_or_in_a_hollow() {
   player.verify_dusk([0, 0, 0, 0, 3, 5, 0, 253, 336, 551, 9, 142, 219, 9, 0, 0], "7:+127", "1/3")
 }
 
+fn a_level_hilltop_drains_only_outward() {
+  var player = Player(2, "ppppfpffpfppfpfp", day: 6)
+  player.work_on([5, 7, 8, 10, 13, 15], up + up)
+  player.press("s ")
+  player.wait_until("20:00")
+  player.verify_dusk(
+    [0, 0, 0, 0, 0, 0, 42, 241, 52, 72, 0, 1, 315, 0, 0, 0],
+    "6:+42 9:+277 14:+157",
+    "2/3",
+  )
+}
+
 fn a_late_hill_drains_only_what_lands_on_it_later() {
   gauges = [0, 0, 60, 86, 126, 65, 0, 0, 85, 277, 50, 2, 2, 24, 200, 32]
   var player = Player(1, "pppfpfppfppfpppp", day: 4)
@@ -129,5 +141,6 @@ fn main() {
   flat_ground_has_no_runoff()
   water_runs_down_steps_and_round_the_edge()
   water_stops_on_a_terrace_or_in_a_hollow()
+  a_level_hilltop_drains_only_outward()
   a_late_hill_drains_only_what_lands_on_it_later()
 }
