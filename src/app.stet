@@ -1,7 +1,7 @@
 // The state of the game, and what the player can do to it. It knows nothing about the screen.
 import ./day { Day }
 import ./diary { Diary }
-import ./ground { Ground, PlotIndex, Work, plot_count }
+import ./ground { Ground, PlotIndex, Side, Work, plot_count }
 import ./news { News }
 import ./runoff { Runoff }
 import ./sky { Sky }
@@ -74,9 +74,7 @@ pub fn App.new(seed: Int) -> App {
 
 spec fn App.water_in(self, plot: PlotIndex) -> Int { @sky.rain.gauges[plot] + @runoff.drops[plot] }
 
-pub fn App.move_left(edit self) { @cursor = (@cursor - 1).floor_mod(plot_count) }
-
-pub fn App.move_right(edit self) { @cursor = (@cursor + 1) % plot_count }
+pub fn App.move_cursor(edit self, side: Side) { @cursor = ground.neighbor(@cursor, side) }
 
 pub fn App.work(edit self, work: Work) { @ground.work_on(@cursor, work) }
 

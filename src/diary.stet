@@ -62,7 +62,7 @@ spec fn is_kept_or_new(before: Time?, after: Time?, now: Time) -> Bool {
 fn has_free_cloud(clouds: Layer) -> Bool {
   for row in free_row..grid.rows - 1 {
     for left in 0..grid.columns {
-      right = grid.east_of(left)
+      right = grid.right_of(left)
       below = clouds[cell_at(left, row)] + clouds[cell_at(right, row)]
       above = clouds[cell_at(left, row + 1)] + clouds[cell_at(right, row + 1)]
       if below + above >= visible_cloud { return true }

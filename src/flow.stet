@@ -1,6 +1,6 @@
 // Carries heat and water along with the wind, without losing any.
 import ./air { Air, Amount, Layer }
-import ./grid { Cell, cell_at, cell_count, columns, east_of, rows, west_of }
+import ./grid { Cell, cell_at, cell_count, columns, right_of, rows, left_of }
 import ./wind { Wind }
 
 // A flow of this much would replace all of a cell's air.
@@ -13,8 +13,8 @@ const max_share = 0.5
 // them.
 const draft_per_churn = 3
 
-// How much air enters each cell through its west side and through its floor.
-type Flow { eastward: [Int; cell_count], upward: [Int; cell_count] }
+// How much air enters each cell through its left side and through its floor.
+type Flow { rightward: [Int; cell_count], upward: [Int; cell_count] }
 
 // Moves the air's heat and water by one step of this wind.
 pub fn carry(edit sky: Air, wind: Wind) {
@@ -33,8 +33,8 @@ fn parts_needed(wind: Wind) -> Int {
   var fastest = 0.0
   for row in 0..rows {
     for column in 0..columns {
-      (eastward, upward) = wind.velocity(column, row)
-      fastest = max(fastest, eastward.abs() + upward.abs())
+      (rightward, upward) = wind.velocity(column, row)
+      fastest = max(fastest, rightward.abs() + upward.abs())
     }
   }
 
@@ -50,12 +50,12 @@ fn Flow.of(wind: Wind, parts: Int) -> Flow {
     value.to_int() else panic("the wind is out of control")
   })
 
-  var flow = Flow { eastward: [0; cell_count], upward: [0; cell_count] }
+  var flow = Flow { rightward: [0; cell_count], upward: [0; cell_count] }
   for row in 0..rows {
     for column in 0..columns {
       cell = cell_at(column, row)
-      flow.eastward[cell] = stream[cell] - stream[cell + columns]
-      flow.upward[cell] = stream[cell_at(east_of(column), row)] - stream[cell]
+      flow.rightward[cell] = stream[cell] - stream[cell + columns]
+      flow.upward[cell] = stream[cell_at(right_of(column), row)] - stream[cell]
     }
   }
 
@@ -65,14 +65,14 @@ fn Flow.of(wind: Wind, parts: Int) -> Flow {
 fn Flow.carry(self, edit layer: Layer) {
   claim layer.sum() == (old layer).sum()
 
-  (eastward_slopes, upward_slopes) = @slopes(layer)
+  (rightward_slopes, upward_slopes) = @slopes(layer)
   before = copy layer
   for row in 0..rows {
     for column in 0..columns {
       cell = cell_at(column, row)
-      west = cell_at(west_of(column), row)
-      blown = crossing(before, eastward_slopes, west, cell, @eastward[cell])
-      transfer(edit layer, west, cell, blown + @churned(before, west, cell))
+      left = cell_at(left_of(column), row)
+      blown = crossing(before, rightward_slopes, left, cell, @rightward[cell])
+      transfer(edit layer, left, cell, blown + @churned(before, left, cell))
       if row > 0 {
         below = cell - columns
         lifted = crossing(before, upward_slopes, below, cell, @upward[cell])
@@ -89,16 +89,16 @@ fn Flow.churned(self, layer: Layer, from: Cell, to: Cell) -> Int {
   (layer[from] - layer[to]) * draft / (whole * draft_per_churn)
 }
 
-// Returns how steeply the layer rises across each cell, eastward and upward. A cell is taken as
+// Returns how steeply the layer rises across each cell, rightward and upward. A cell is taken as
 // level toward a side that no air crosses, since there may be earth behind it.
 fn Flow.slopes(self, layer: Layer) -> ([Int; cell_count], [Int; cell_count]) {
-  var eastward = [0; cell_count], upward = [0; cell_count]
+  var rightward = [0; cell_count], upward = [0; cell_count]
   for row in 0..rows {
     for column in 0..columns {
       cell = cell_at(column, row)
-      (west, east) = (cell_at(west_of(column), row), cell_at(east_of(column), row))
-      if @eastward[cell] != 0 and @eastward[east] != 0 {
-        eastward[cell] = slope(layer[west], layer[cell], layer[east])
+      (left, right) = (cell_at(left_of(column), row), cell_at(right_of(column), row))
+      if @rightward[cell] != 0 and @rightward[right] != 0 {
+        rightward[cell] = slope(layer[left], layer[cell], layer[right])
       }
 
       if 0 < row < rows - 1 and @upward[cell] != 0 and @upward[cell + columns] != 0 {
@@ -107,7 +107,7 @@ fn Flow.slopes(self, layer: Layer) -> ([Int; cell_count], [Int; cell_count]) {
     }
   }
 
-  (eastward, upward)
+  (rightward, upward)
 }
 
 // The steepest slope that makes no new peak or trough (van Leer's monotonized central limiter). It

@@ -56,7 +56,7 @@ test slope {
 test "an updraft shares its water with the air on both sides" {
   var sky = even_air()
   for row in 0..rows { sky.water[cell_at(48, row)] = 10 * air.gram }
-  rising = Flow { eastward: [0; cell_count], upward: [whole / 10; cell_count] }
+  rising = Flow { rightward: [0; cell_count], upward: [whole / 10; cell_count] }
   rising.carry(edit sky.water)
   expect sky.water[cell_at(47, 10)] == air.gram / 3 and sky.water[cell_at(49, 10)] == air.gram / 3
 }

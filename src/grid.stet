@@ -1,7 +1,5 @@
-// The slice of sky is a grid of square cells. Row 0 is at the bottom, and the east edge joins the
-// west edge, so what blows out of one side comes back in at the other.
-//
-// The code's west is the left of the screen. The sun rises there, so say left and right to players.
+// The slice of sky is a grid of square cells. Row 0 is at the bottom, and the right edge joins the
+// left edge, so what blows out of one side comes back in at the other.
 
 pub const columns = 96
 pub const rows = 40
@@ -15,14 +13,14 @@ pub fn cell_at(column: Column, row: Row) -> Cell { row * columns + column }
 
 pub fn wrap(column: Int) -> Column { column.floor_mod(columns) }
 
-pub fn east_of(column: Column) -> Column {
+pub fn right_of(column: Column) -> Column {
   if column == columns - 1 { 0 } else { column + 1 }
 }
 
-pub fn west_of(column: Column) -> Column {
+pub fn left_of(column: Column) -> Column {
   if column == 0 { columns - 1 } else { column - 1 }
 }
 
 test "the edges join" {
-  expect east_of(95) == 0 and west_of(0) == 95 and wrap(-1) == 95 and wrap(96) == 0
+  expect right_of(95) == 0 and left_of(0) == 95 and wrap(-1) == 95 and wrap(96) == 0
 }

@@ -60,13 +60,13 @@ pub data Ground { plots: [Plot; plot_count] = [Plot {}; plot_count] }
 pub fn plot_of(column: Column) -> PlotIndex { column / plot_width }
 
 pub table Side | step: Int {
-  west         | -1
-  east         | 1
+  left         | -1
+  right        | 1
 }
 
 // Returns the half of its plot that this column is in.
 pub fn side_of(column: Column) -> Side {
-  if column % plot_width < plot_width / 2 { :west } else { :east }
+  if column % plot_width < plot_width / 2 { :left } else { :right }
 }
 
 pub fn neighbor(index: PlotIndex, side: Side) -> PlotIndex {
@@ -89,7 +89,7 @@ pub fn Ground.elevation(self, column: Column) -> Elevation {
   index = plot_of(column)
   offset = column % plot_width
   side = side_of(column)
-  from_edge = if side is :west { offset + 1 } else { plot_width - offset }
+  from_edge = if side is :left { offset + 1 } else { plot_width - offset }
 
   top = @plots[index].height * rows_per_height
   foot = min(@plots[neighbor(index, side)].height * rows_per_height, top)

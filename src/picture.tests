@@ -84,7 +84,7 @@ test "a bolt has one stroke in each row, down to the ground, even at the edge of
 
 const noon = sun.dusk / 2
 
-// A block of cloud that's 16 cells wide and 6 high. It may go round the east edge.
+// A block of cloud that's 16 cells wide and 6 high. It may go round the right edge.
 data Block { left: grid.Column, bottom: grid.Row, grams: Int }
 
 // Returns how many cells a point is from the block's nearest side. It's negative outside the block.
@@ -249,7 +249,7 @@ fn drawn_wet(
   frame
 }
 
-// Returns the halves of plots that have water on them, counted from the west edge of the sky.
+// Returns the halves of plots that have water on them, counted from the left edge of the sky.
 fn wet_halves(frame: Frame) -> List<Int> {
   Set.of(places_of("≈•", frame).map(((column, _)) => (2 * column + 1) * 16 / frame.columns))
     .keys()

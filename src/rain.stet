@@ -116,8 +116,8 @@ pub fn Rain.fall(edit self, breeze: Wind) {
   claim @gauges == old @gauges and @landed == old @landed
 
   for edit drop in @drops {
-    (eastward, upward) = breeze.velocity(drop.column(), drop.row())
-    drop.x = (drop.x + drop.drift + to_fine(eastward)).floor_mod(grid.columns * fine)
+    (rightward, upward) = breeze.velocity(drop.column(), drop.row())
+    drop.x = (drop.x + drop.drift + to_fine(rightward)).floor_mod(grid.columns * fine)
 
     // The floor and the ceiling of the slice stop a drop.
     drop.y = (drop.y + to_fine(upward - fall_speed)).clamp(0, grid.rows * fine - 1)

@@ -62,8 +62,8 @@ fn after_falling(drop: Drop, breeze: Wind) -> Drop {
 
 test "the wind blows a drop along, and a strong updraft lifts one" {
   rising = flow.updraft(100, Ground {})
-  (west, east, inside) = (drop_at(45, 7), drop_at(50, 7), drop_at(48, 10))
-  expect after_falling(west, rising).x > west.x and after_falling(east, rising).x < east.x
+  (left, right, inside) = (drop_at(45, 7), drop_at(50, 7), drop_at(48, 10))
+  expect after_falling(left, rising).x > left.x and after_falling(right, rising).x < right.x
   expect after_falling(inside, rising).y > inside.y > after_falling(inside, Wind.calm()).y
 }
 

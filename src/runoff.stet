@@ -22,26 +22,26 @@ spec fn foot(land: Ground, plot: Int, step: Int) -> Int {
   if height(land, next) < height(land, plot) { foot(land, next, step) } else { plot }
 }
 
-// Returns whether the next drop to land on this peak goes west.
-spec fn is_wests_turn(earlier: [Trip], plot: Int) -> Bool {
+// Returns whether the next drop to land on this peak goes left.
+spec fn is_turn_to_go_left(earlier: [Trip], plot: Int) -> Bool {
   earlier.count(trip => trip.start == plot and is_peak(trip.land, plot)) % 2 == 0
 }
 
 spec fn destination(earlier: [Trip], land: Ground, plot: Int) -> Int {
-  goes_west = if is_peak(land, plot) {
-    is_wests_turn(earlier, plot)
+  goes_left = if is_peak(land, plot) {
+    is_turn_to_go_left(earlier, plot)
   } else {
     height(land, plot - 1) < height(land, plot)
   }
 
-  foot(land, plot, if goes_west { -1 } else { 1 })
+  foot(land, plot, if goes_left { -1 } else { 1 })
 }
 
 pub type Runoff {
   // The drops that have run into each garden today.
   pub readonly drops: [Size; plot_count] = [0; plot_count],
   // The way that each plot's next drop will go, if it could go either.
-  turns: [Side; plot_count] = [Side.west; plot_count],
+  turns: [Side; plot_count] = [Side.left; plot_count],
   // When a drop last ran off each side of each plot. This is only for show.
   last_runs: Map<(PlotIndex, Side), Time> = Map(),
   // A trip for each drop that has landed today, even if it stayed. Only proofs keep this.
@@ -55,7 +55,7 @@ pub type Runoff {
   }
   // Every drop stopped where the ground and its plot's turn sent it.
   claim every at, trip in @trips { trip.end == destination(@trips[..at], trip.land, trip.start) }
-  claim every plot in 0..plot_count { (@turns[plot] is :west) == is_wests_turn(@trips, plot) }
+  claim every plot in 0..plot_count { (@turns[plot] is :left) == is_turn_to_go_left(@trips, plot) }
 
 pub fn Runoff.dry() -> Runoff {
   claim result.trips.is_empty() and result.drops.all(drops => drops == 0)
@@ -115,11 +115,11 @@ fn Runoff.follow_drop(edit self, start: PlotIndex, land: Ground, time: Time) {
 
 // Returns the way that a drop leaves the plot where it landed, or none if it stays.
 fn choose_side(plot: PlotIndex, land: Ground, edit turn: Side) -> Side? {
-  match (land.drains(plot, :west), land.drains(plot, :east)) {
+  match (land.drains(plot, :left), land.drains(plot, :right)) {
     (false, false) => none
-    (true, false) => :west
-    (false, true) => :east
-    (true, true) => replace(edit turn, if turn is :west { :east } else { :west })
+    (true, false) => :left
+    (false, true) => :right
+    (true, true) => replace(edit turn, if turn is :left { :right } else { :left })
   }
 }
 

@@ -28,10 +28,10 @@ pub fn of_shower(plot: PlotIndex, count: Size, land: Ground, time: Time = 0) -> 
 }
 
 pub fn is_as_at_dawn(water: Runoff) -> Bool {
-  water.drops.sum() == 0 and water.turns.all(side => side is :west) and water.last_runs.is_empty()
+  water.drops.sum() == 0 and water.turns.all(side => side is :left) and water.last_runs.is_empty()
 }
 
-// Returns each garden's runoff, from west to east, after 7 drops land on this plot.
+// Returns each garden's runoff, from left to right, after 7 drops land on this plot.
 fn after_shower(shape: Str, plot: PlotIndex) -> List<Size> {
   water = of_shower(plot, 7, shaped(shape))
   List.filled_by(shape.size, at => at).filter(at => shape[at] == 'g').map(at => water.drops[at])

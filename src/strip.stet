@@ -18,8 +18,8 @@ table symbol(cover: Cover, has_had_drink: Bool) -> Str {
 }
 
 table mark(side: Side) -> Str {
-  :west => "<"
-  :east => ">"
+  :left  => "<"
+  :right => ">"
 }
 
 // Returns a mark for each way that this plot drains.
@@ -51,8 +51,8 @@ pub fn draw_plots(edit frame: Frame, land: Ground, water: [Size; plot_count], cu
       )
     }
 
-    if land.drains(index, :west) { frame.put(start, 0, mark(:west), style) }
-    if land.drains(index, :east) { frame.put(end - 1, 0, mark(:east), style) }
+    if land.drains(index, :left) { frame.put(start, 0, mark(:left), style) }
+    if land.drains(index, :right) { frame.put(end - 1, 0, mark(:right), style) }
     if index == cursor {
       bracket = Style { color: :yellow, bold: true, reverse: true }
       frame.put(start, 0, "[", bracket)

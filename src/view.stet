@@ -133,8 +133,8 @@ fn handle_day_keys(edit app: App) {
 }
 
 fn handle_ground_keys(edit app: App) {
-  if ui.is_pressed(:left) { app.move_left() }
-  if ui.is_pressed(:right) { app.move_right() }
+  if ui.is_pressed(:left) { app.move_cursor(:left) }
+  if ui.is_pressed(:right) { app.move_cursor(:right) }
   if ui.is_pressed(:up) { app.work(:raise) }
   if ui.is_pressed(:down) { app.work(:lower) }
   if ui.is_pressed(:char('f')) { app.work(:plow_field) }

@@ -6,10 +6,11 @@
 // the difference between that function's values at the side's two ends, so air never piles up
 // anywhere.
 import ./air
-import ./grid { Column, Row, cell_at, columns, east_of, rows, west_of }
+import ./grid { Column, Row, cell_at, columns, right_of, rows, left_of }
 import ./ground { Terrain }
 
-// A corner has the number of the cell to its northeast. There's one more row of them along the top.
+// A corner has the number of the cell above it and to its right. There's one more row of them along
+// the top.
 const corner_count = columns * (rows + 1)
 
 // This is gravity, for cells of 200 m and steps of 5 s.
@@ -39,19 +40,19 @@ pub type Wind { spin: Corners = [0.0; corner_count], stream: Corners = [0.0; cor
 
 pub fn Wind.calm() -> Wind { Wind {} }
 
-// Returns the push at the southwest corner of a cell. If it's positive, it lifts the air to the
-// corner's east and lowers the air to its west.
+// Returns the push at the bottom left corner of a cell. If it's positive, it lifts the air to the
+// corner's right and lowers the air to its left.
 fn twist(lightness: Lightness, column: Column, row: Row) -> Int {
   require row >= 1
 
-  spec east = [lightness[cell_at(column, row - 1)], lightness[cell_at(column, row)]]
-  spec beside = west_of(column)
-  spec west = [lightness[cell_at(beside, row - 1)], lightness[cell_at(beside, row)]]
-  claim (result > 0) == (east[0] + east[1] > west[0] + west[1])
-  claim (result < 0) == (east[0] + east[1] < west[0] + west[1])
+  spec right = [lightness[cell_at(column, row - 1)], lightness[cell_at(column, row)]]
+  spec beside = left_of(column)
+  spec left = [lightness[cell_at(beside, row - 1)], lightness[cell_at(beside, row)]]
+  claim (result > 0) == (right[0] + right[1] > left[0] + left[1])
+  claim (result < 0) == (right[0] + right[1] < left[0] + left[1])
 
-  below = lightness[cell_at(column, row - 1)] - lightness[cell_at(west_of(column), row - 1)]
-  above = lightness[cell_at(column, row)] - lightness[cell_at(west_of(column), row)]
+  below = lightness[cell_at(column, row - 1)] - lightness[cell_at(left_of(column), row - 1)]
+  above = lightness[cell_at(column, row)] - lightness[cell_at(left_of(column), row)]
   below + above
 }
 
@@ -67,7 +68,7 @@ pub proof fn only_differences_push(a: Lightness, b: Lightness, change: [Int; row
 pub fn Wind.step(edit self, lightness: Lightness, terrain: Terrain) {
   var spin: Corners = [0.0; corner_count]
   for column in 0..columns {
-    floor = max(terrain[column], terrain[west_of(column)])
+    floor = max(terrain[column], terrain[left_of(column)])
 
     // Air can't cross the ground, so the stream function is the same all along it.
     for row in 1..=floor { @stream[cell_at(column, row)] = 0.0 }
@@ -85,16 +86,16 @@ pub fn Wind.step(edit self, lightness: Lightness, terrain: Terrain) {
 
 fn Wind.friction(self, column: Column, row: Row) -> F64 {
   at = cell_at(column, row)
-  beside = @spin[cell_at(west_of(column), row)] + @spin[cell_at(east_of(column), row)]
+  beside = @spin[cell_at(left_of(column), row)] + @spin[cell_at(right_of(column), row)]
   viscosity * (beside + @spin[at - columns] + @spin[at + columns] - 4.0 * @spin[at])
 }
 
 // Returns the spin that the wind brings to a corner from one step upwind.
 fn Wind.arriving_spin(self, column: Column, row: Row) -> F64 {
   at = cell_at(column, row)
-  eastward = (@stream[at - columns] - @stream[at + columns]) / 2.0
-  upward = (@stream[cell_at(east_of(column), row)] - @stream[cell_at(west_of(column), row)]) / 2.0
-  (left, across) = split(F64(column) - eastward)
+  rightward = (@stream[at - columns] - @stream[at + columns]) / 2.0
+  upward = (@stream[cell_at(right_of(column), row)] - @stream[cell_at(left_of(column), row)]) / 2.0
+  (left, across) = split(F64(column) - rightward)
   (bottom, up) = split(F64(row) - upward)
 
   var lines = [0.0; 4]
@@ -121,16 +122,16 @@ fn interpolate(points: [F64; 4], t: F64) -> F64 {
 }
 
 // Brings the stream function closer to the one whose Laplacian is the spin. It visits the corners
-// as the two colors of a chessboard, so that neither east nor west is favored.
+// as the two colors of a chessboard, so that neither right nor left is favored.
 fn Wind.sweep(edit self, terrain: Terrain) {
   for color in 0..2 {
     for column in 0..columns {
-      (west, east) = (west_of(column), east_of(column))
-      lowest = max(terrain[column], terrain[west]) + 1
+      (left, right) = (left_of(column), right_of(column))
+      lowest = max(terrain[column], terrain[left]) + 1
       for row in lowest + (lowest + column + color) % 2..rows by 2 {
         at = cell_at(column, row)
-        around = @stream[cell_at(west, row)]
-          + @stream[cell_at(east, row)]
+        around = @stream[cell_at(left, row)]
+          + @stream[cell_at(right, row)]
           + @stream[at - columns]
           + @stream[at + columns]
         @stream[at] += overshoot * ((around - @spin[at]) / 4.0 - @stream[at])
@@ -139,17 +140,17 @@ fn Wind.sweep(edit self, terrain: Terrain) {
   }
 }
 
-// Returns the stream function at the southwest corner of a cell, or above the top row.
+// Returns the stream function at the bottom left corner of a cell, or above the top row.
 pub fn Wind.stream_at(self, column: Column, row: Int) -> F64 {
   require 0 <= row <= rows
 
   @stream[row * columns + column]
 }
 
-// Returns the eastward and upward speeds in the middle of a cell.
+// Returns the rightward and upward speeds in the middle of a cell.
 pub fn Wind.velocity(self, column: Column, row: Row) -> (F64, F64) {
-  east = east_of(column)
-  rising = @stream_at(east, row) - @stream_at(column, row + 1)
-  falling = @stream_at(column, row) - @stream_at(east, row + 1)
+  right = right_of(column)
+  rising = @stream_at(right, row) - @stream_at(column, row + 1)
+  falling = @stream_at(column, row) - @stream_at(right, row + 1)
   ((rising + falling) / 2.0, (rising - falling) / 2.0)
 }

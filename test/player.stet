@@ -135,7 +135,7 @@ fn has_numbers(row: Str) -> Bool {
   not row.is_blank() and row.bytes.all(byte => byte is '0'..='9' | '+' | ' ')
 }
 
-// Returns the words in these rows from west to east, each with the plot that its middle is below.
+// Returns the words in these rows from left to right, each with the plot that its middle is below.
 fn Player.numbers_in(self, rows: [Str]) -> List<(Int, Text)> {
   var numbers = List<(Int, Text)>()
   for row in rows {

@@ -50,8 +50,8 @@ fn step_and_check(edit today: Sky, land: Ground) {
   )
   verify(today.air.water.all(water => water < 40 * air.gram), "water doesn't pile up in a cell")
   for cell in 0..grid.cell_count {
-    (eastward, upward) = today.wind.velocity(cell % grid.columns, cell / grid.columns)
-    verify(eastward.abs() + upward.abs() < 2.5, "the wind stays below 100 m/s")
+    (rightward, upward) = today.wind.velocity(cell % grid.columns, cell / grid.columns)
+    verify(rightward.abs() + upward.abs() < 2.5, "the wind stays below 100 m/s")
   }
 
   // Drawing it mustn't panic either.
