@@ -2,6 +2,7 @@
 import ./day { Day }
 import ./diary { Diary }
 import ./ground { Ground, PlotIndex, Side, Work, plot_count }
+import ./lookout { Lookout }
 import ./news { News }
 import ./runoff { Runoff }
 import ./sky { Sky }
@@ -16,6 +17,7 @@ pub type App {
   pub readonly sky: Sky,
   pub readonly ground: Ground,
   pub readonly runoff: Runoff = Runoff.dry(),
+  pub readonly lookout: Lookout = Lookout {},
   pub readonly diary: Diary = Diary {},
   pub readonly news: News = News {},
   pub cursor: PlotIndex = 7,
@@ -44,7 +46,7 @@ pub type App {
   // The only ways out of a day are to ask for the next one, and to answer the question.
   claim every method except [ask_for_next_day, answer, next_day] { @day == old @day }
   // The diary is up to date with the gauges, and the piece on the screen is news by that diary.
-  claim (@diary.first_drop is not none) == (any drops in @sky.rain.gauges { drops > 0 })
+  claim (@diary.first_drop is not none) == @sky.rain.has_reached_a_gauge()
   claim (@diary.first_cloud else 0) <= @sky.time and (@diary.first_drop else 0) <= @sky.time
   claim if @diary.outflow is not none { @diary.breakthrough is not none }
   claim @news.piece.is_news(@diary)
@@ -94,7 +96,7 @@ pub fn App.tick(edit self) {
   // Each piece gets five seconds, unless it's the puffs and a gauge shows rain.
   claim if @news.piece != old @news.piece {
     old @news.shown_for + beat >= 5s
-      or (old @news.piece is :puffs and (any drops in @sky.rain.gauges { drops > 0 }))
+      or (old @news.piece is :puffs and @sky.rain.has_reached_a_gauge())
   }
 
   // Those seconds are the beats that the weather has run since the piece came up.
@@ -119,7 +121,7 @@ pub fn App.tick(edit self) {
       gauges = @sky.rain.gauges
       @sky.step(@ground)
       @runoff.drain(gauges, @sky.rain.gauges, @ground, @sky.time)
-      @diary.observe(@sky, @ground)
+      @lookout.observe(edit @diary, @sky, @ground)
     }
   }
 
@@ -130,12 +132,13 @@ pub fn App.tick(edit self) {
 // Goes back to this day's dawn, with the ground as it is now.
 pub fn App.retry_day(edit self) {
   // Nothing of the last try is left to change how this one goes.
-  claim identical(@sky, Sky.at_dawn(@day.climate, @day.seed)) and @diary == Diary {}
-  claim @runoff.trips.is_empty() and @news == News {}
+  claim identical(@sky, Sky.at_dawn(@day.climate, @day.seed)) and @runoff.trips.is_empty()
+  claim @lookout == Lookout {} and @diary == Diary {} and @news == News {}
   claim @seed == old @seed and @day == old @day and @ground == old @ground
 
   @sky = Sky.at_dawn(@day.climate, @day.seed)
   @runoff = Runoff.dry()
+  @lookout = Lookout {}
   @diary = Diary {}
   @news = News {}
   @is_paused = true
@@ -181,8 +184,8 @@ pub fn App.answer(edit self, wants_to_leave: Bool) {
 fn App.next_day(edit self) {
   // How the earlier days went makes no difference to the new one's gardens or its dawn.
   claim @seed == old @seed and @day == Day.of(@seed, old @day.number + 1)
-  claim identical(@sky, Sky.at_dawn(@day.climate, @day.seed)) and @diary == Diary {}
-  claim @runoff.trips.is_empty() and @news == News {}
+  claim identical(@sky, Sky.at_dawn(@day.climate, @day.seed)) and @runoff.trips.is_empty()
+  claim @lookout == Lookout {} and @diary == Diary {} and @news == News {}
 
   @day = Day.of(@seed, @day.number + 1)
   @day.plant(edit @ground)

@@ -37,10 +37,10 @@ pub fn staged(weather: Sky, land: Ground, diary: Diary = Diary {}) -> App {
 test "the game notices outflow on a hilltop" {
   var weather = sky.air_with_cloud(air.gram, (_, row) => row == 20)
   drop = Drop { x: 10 * rain.fine, y: 7 * rain.fine - 1, water: air.gram }
-  var notes = Diary { breakthrough: 0 }
-  notes.observe(sky.staged(weather), ground.valley())
+  var lookout = Lookout {}, diary = Diary { breakthrough: 0 }
+  lookout.observe(edit diary, sky.staged(weather), ground.valley())
   weather.heat[drop.cell()] -= 4 * air.degree
-  var app = staged(sky.staged(weather, [drop]), ground.valley(), notes)
+  var app = App { ..staged(sky.staged(weather, [drop]), ground.valley(), diary), lookout }
   app.run(1)
   expect app.diary.outflow == 1
 }
@@ -101,5 +101,5 @@ test "each dawn starts the news afresh" {
   app.run(110)
   expect app.news == News { piece: :shower, shown_for: 500ms }
   if each(true, false) { app.retry_day() } else { app.next_day() }
-  expect app.news == News {} and app.diary == Diary {}
+  expect app.news == News {} and app.diary == Diary {} and app.lookout == Lookout {}
 }

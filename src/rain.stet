@@ -56,6 +56,10 @@ pub type Rain {
 
 pub fn Rain.dry() -> Rain { Rain {} }
 
+pub spec fn Rain.has_reached_a_gauge(self) -> Bool {
+  any count in @gauges { count > 0 }
+}
+
 spec fn Rain.water(self) -> Int { @drops.sum(drop => drop.water) }
 
 // Returns the water in the drops that are falling and in those that have landed.

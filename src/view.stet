@@ -63,7 +63,7 @@ fn keys_that_fit(rows: Size, number_lines: Size) -> Str? {
 
 // Returns the line below the gauges.
 fn commentary(app: App) -> Text {
-  spec has_rained = any drops in app.sky.rain.gauges { drops > 0 }
+  spec has_rained = app.sky.rain.has_reached_a_gauge()
   spec is_under_way = 0 < app.sky.time < sun.dusk
 
   // It never contradicts the gauges about whether rain has landed.

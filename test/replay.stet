@@ -51,4 +51,5 @@ fn main() {
 
   verify(fast.sky.rain.gauges == slow.sky.rain.gauges, "the gauges are the same at either speed")
   verify(fast.diary == slow.diary, "the milestones are the same at either speed")
+  verify(fast.lookout == slow.lookout, "the recent heat is the same at either speed")
 }
