@@ -1,8 +1,6 @@
-// Tells the diary's milestones one at a time, slowly enough to be read.
-import ./air
+// When each of the diary's milestones is told: one at a time, and slowly enough to be read.
+// src/commentary.stet has the words.
 import ./diary { Diary }
-import ./ground { Ground }
-import ./sky { Sky }
 import ./sun { Time }
 
 const reading_time = 5s
@@ -61,25 +59,4 @@ fn came_while_lid_held(milestone: Time?, diary: Diary) -> Bool {
   time = milestone else return false
   breakthrough = diary.breakthrough else return true
   time < breakthrough
-}
-
-pub fn Piece.line(self, diary: Diary, weather: Sky, land: Ground) -> Text {
-  saved = "Heat saved: {to_degrees(weather.saved_heat(land))}°"
-  match self {
-    :sunshine => "Sunshine is lifting bubbles of warm, damp air. {saved}"
-    :puffs => "The warm lid is holding, and puffs only shade the ground. {saved}"
-    :shower => "The warm lid is holding, but a shower has reached the ground. {saved}"
-    :breakthrough => "A cloud broke through the lid at {clock_at(diary.breakthrough)}!"
-    :outflow => "Cold outflow hit the ground at {clock_at(diary.outflow)}. It may lift new towers as it spreads."
-  }
-}
-
-fn clock_at(milestone: Time?) -> Text {
-  sun.clock(milestone else panic("nothing is told before it has happened"))
-}
-
-// This rounds to whole tenths first, since a float would print a small loss as -0.0.
-fn to_degrees(heat: Int) -> Text {
-  tenths = (10 * heat + air.degree / 2).floor_div(air.degree)
-  (F64(tenths) / 10.0).to_fixed(1)
 }

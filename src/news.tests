@@ -1,17 +1,4 @@
-import ./climate { Climate }
-
 const stormy = Diary { first_cloud: 5, first_drop: 900, breakthrough: 1680, outflow: 1800 }
-
-fn line_at_dawn(piece: Piece) -> Text { piece.line(stormy, Sky.at_dawn(Climate {}, 1), Ground {}) }
-
-test "each piece has its words, and the time when it happened, in 80 columns" {
-  expect line_at_dawn(:sunshine).ends_with("damp air. Heat saved: 0.0°")
-  expect line_at_dawn(:puffs).starts_with("The warm lid is holding, and puffs")
-  expect line_at_dawn(:shower).starts_with("The warm lid is holding, but a shower")
-  expect line_at_dawn(:breakthrough).ends_with("lid at 13:00!")
-  expect line_at_dawn(:outflow).contains("13:30")
-  expect Piece.all.all(piece => line_at_dawn(piece).char_count() <= 80)
-}
 
 // Returns each piece that follows this one in the next minute, with the second when it shows.
 fn told_after(take news: News, diary: Diary) -> Text {

@@ -3,6 +3,7 @@ import colors { ColorSupport }
 import extra/term_ui as ui
 import extra/tui { Style }
 import ./app { App, beat }
+import ./commentary
 import ./day
 import ./help
 import ./link { Link }
@@ -48,7 +49,7 @@ fn show_game(app: App, columns: Size, rows: Size, support: ColorSupport) {
     height: :fixed(strip.line_count(readings)),
     (edit frame) => strip.draw_gauges(edit frame, readings),
   )
-  ui.text(commentary(app), style: Style { color: :yellow })
+  ui.text(commentary.line(app), style: Style { color: :yellow })
   if keys_that_fit(rows, strip.line_count(readings)) is some(line) {
     ui.text(line, style: Style { dim: true })
   }
@@ -59,35 +60,6 @@ fn keys_that_fit(rows: Size, number_lines: Size) -> Str? {
   // The top line and the plots take a row each. The commentary may take two, and so may the keys.
   room = rows - 4 - picture.fewest_rows - number_lines
   if room >= 2 { keys } else if room == 1 { short_keys } else { none }
-}
-
-// Returns the line below the gauges.
-fn commentary(app: App) -> Text {
-  spec has_rained = app.sky.rain.has_reached_a_gauge()
-  spec is_under_way = 0 < app.sky.time < sun.dusk
-
-  // It never contradicts the gauges about whether rain has landed.
-  claim if result.starts_with("The warm lid is holding, and puffs only shade") { not has_rained }
-  claim if result.starts_with("The warm lid is holding, but a shower") { has_rained }
-
-  // While the lid holds, only the sunshine's five seconds can keep a shower untold.
-  claim if is_under_way and has_rained and app.diary.breakthrough is none {
-    result.starts_with("The warm lid is holding, but a shower has reached the ground.")
-      or (app.news.piece is :sunshine and app.news.shown_for < 5s)
-  }
-
-  // It tells of a shower, a breakthrough or outflow just while that's the current piece.
-  claim result.starts_with("The warm lid is holding, but a shower has reached the ground.")
-    == (is_under_way and app.news.piece is :shower)
-  claim result.starts_with("A cloud broke") == (is_under_way and app.news.piece is :breakthrough)
-  claim result.starts_with("Cold outflow") == (is_under_way and app.news.piece is :outflow)
-
-  if app.sky.is_dusk() {
-    return app.diary.verdict(app.gardens_watered(), app.sky.rain.gauges.sum())
-  }
-
-  if app.sky.time > 0 { return app.news.piece.line(app.diary, app.sky, app.ground) }
-  "Each garden (iii) wants {day.drink} drops. Lay out fields and ponds, then press Space."
 }
 
 fn status_line(app: App) {

@@ -1,6 +1,5 @@
 // A Session runs the view with no terminal.
 import extra/tui
-import ./air
 import ./climate { Climate }
 import ./ground { Ground }
 import ./rain { Drop }
@@ -104,26 +103,6 @@ test "no keys or sizes break the screen" (choices: List<u8>, width: u8, height: 
   }
 }
 
-fn line_for(weather: sky.Sky, land: Ground) -> Text { commentary(app.staged(weather, land)) }
-
-test "the heat saved isn't watered down by the hills" {
-  weather = sky.staged(sky.warmed_above(ground.valley(), 2 * air.degree), time: 1)
-  expect line_for(weather, ground.valley())
-    == "Sunshine is lifting bubbles of warm, damp air. Heat saved: 2.0°"
-}
-
-type Tenths = Int where -20 <= it <= 99
-
-test "on any ground, the heat saved is what the open air has gained, to the nearest tenth" (
-  land: Ground,
-  tenths: Tenths,
-) {
-  gain = tenths * air.degree / 10 + each(-4, 0, 4) * air.degree / 100
-  weather = sky.staged(sky.warmed_above(land, gain), time: 1)
-  sign = if tenths < 0 { "-" } else { "" }
-  expect line_for(weather, land).ends_with("saved: {sign}{tenths.abs() / 10}.{tenths.abs() % 10}°")
-}
-
 fn drawn(weather: sky.Sky, land: Ground) -> List<List<tui.Run>> {
   var game = app.staged(weather, land), session = ui.Session.new((80, 24))
   session
@@ -151,11 +130,6 @@ test "the lid can be seen in a window of 80 by 26" {
 
 test "the ground can be seen in the smallest window" {
   expect dawn_without_colors((48, 12)).contains(`"""""""""`)
-}
-
-test "a loss of heat that's too small to show has no minus sign" {
-  weather = sky.staged(sky.warmed_above(Ground {}, -air.degree / 100), time: 1)
-  expect line_for(weather, Ground {}).ends_with("Heat saved: 0.0°")
 }
 
 test "the smallest window shows every gauge in full, even after a deluge" {
@@ -398,7 +372,7 @@ test "a cramped window shows every number, the lid and the ground, and then what
     expect words.filter(word => word.starts_with("+")).sorted() == gains.sorted()
     expect counts.all(count => words.has("{count}"))
     expect screen.contains("-".repeat(size.0)) and screen.contains(`"`.repeat(size.0 / 2 - 1))
-    expect words.join(" ").contains(commentary(game))
+    expect words.join(" ").contains(commentary.line(game))
     if size == (48, 12) { expect screen.ends_with(last_line) }
     if size.1 == 24 { expect screen.ends_with(keys) }
   }
