@@ -1,6 +1,6 @@
 import ./air
 import ./climate { Climate }
-import ./rain { Drop }
+import ./rain { Drop, drop_in }
 
 fn App.run(edit self, beats: Int) {
   @is_paused = false
@@ -35,8 +35,8 @@ pub fn staged(weather: Sky, land: Ground, diary: Diary = Diary {}) -> App {
 }
 
 test "the game notices outflow on a hilltop" {
-  var weather = sky.air_with_cloud(air.gram, (_, row) => row == 20)
-  drop = Drop { x: 10 * rain.fine, y: 7 * rain.fine - 1, water: air.gram }
+  var weather = Climate {}.dawn_air()
+  drop = drop_in(10, 6, air.gram, rain.middle)
   var lookout = Lookout {}, diary = Diary { breakthrough: 0 }
   lookout.observe(edit diary, sky.staged(weather), ground.valley())
   weather.heat[drop.cell()] -= 4 * air.degree
@@ -50,7 +50,7 @@ test "the game notices outflow on a hilltop" {
 pub fn drenched(shape: Str, counts: [Size], time: sun.Time = 0) -> App {
   var drops = List<Drop>()
   for plot, count in counts {
-    drops.grow_by(count, Drop { x: (plot * ground.plot_width + 3) * rain.fine, y: 0, water: 1 })
+    drops.grow_by(count, drop_in(plot * ground.plot_width + 3, 0))
   }
 
   var app = staged(sky.staged(Climate {}.dawn_air(), drops, time), runoff.shaped(shape))

@@ -1,6 +1,6 @@
 // Returns the bolts that are seen in a day, if these drops hang in column 30 throughout.
 fn bolts_from(drops: Size, row: grid.Row) -> List<Bolt> {
-  hanging = List.filled(drops, Drop { x: 30 * rain.fine, y: row * rain.fine, water: 1 })
+  hanging = List.filled(drops, rain.drop_in(30, row))
   List.filled_by(sun.dusk + 1, time => bolt(hanging, time)).filter_map(seen => seen)
 }
 

@@ -2,7 +2,7 @@ import extra/tui
 import ./climate { Climate }
 import ./grid
 import ./picture
-import ./rain { Drop }
+import ./rain { Drop, drop_in }
 import ./runoff { Runoff }
 
 // Returns what one look at this sky notes, over flat ground.
@@ -15,7 +15,7 @@ fn noticed_in(weather: Sky) -> Diary {
 test "a clear sky has no milestones" { expect noticed_in(Sky.at_dawn(Climate {}, 1)) == Diary {} }
 
 test "the first drop in a gauge is noted when it lands, even under a clear sky" {
-  drops = [1, 3].map(height => Drop { x: 0, y: height * rain.fine / 4, water: air.gram })
+  drops = [0.25, 0.75].map(height => drop_in(0, 0, air.gram, (0.0, height)))
   var weather = sky.staged(Climate {}.dawn_air(), drops)
   var lookout = Lookout {}, diary = Diary {}
   for _ in 0..5 {
@@ -29,26 +29,24 @@ test "the first drop in a gauge is noted when it lands, even under a clear sky" 
 test "cold outflow is noticed in a valley that has warmed since dawn" {
   var weather = sky.warmed_above(ground.valley(), 6 * air.degree)
   var lookout = Lookout {}, diary = Diary { breakthrough: 5 }
-  weather.water[grid.cell_at(48, 20)] = 20 * air.gram
   lookout.observe(edit diary, sky.staged(weather), ground.valley())
   weather.heat[grid.cell_at(48, 0)] -= 4 * air.degree
-  drop = Drop { x: 48 * rain.fine, y: rain.fine / 2, water: 1 }
+  drop = drop_in(48, 0, place: rain.middle)
   lookout.observe(edit diary, sky.staged(weather, [drop], time: 9), ground.valley())
   expect diary.outflow == 9
 }
 
 type Warming = Int where 0 <= it <= 10 * air.degree
 
-test "on any ground, outflow is rainy air that's much colder than the open air beside it" (
+test "on any ground, air that rain has just chilled is outflow only if it's far colder than its row" (
   land: Ground,
   column: grid.Column,
   warming: Warming,
 ) {
   (chill, is_outflow) = each((3 * air.degree, true), (air.degree * 3 / 2, false))
-  drop = Drop { x: column * rain.fine, y: land.elevation(column) * rain.fine + 1, water: 1 }
+  drop = drop_in(column, land.elevation(column), place: rain.middle)
   var weather = sky.warmed_above(land, warming)
   var lookout = Lookout {}, diary = Diary { breakthrough: 5 }
-  weather.water[grid.cell_at(column, 20)] = 20 * air.gram
   lookout.observe(edit diary, sky.staged(weather), land)
   weather.heat[drop.cell()] -= chill
   lookout.observe(edit diary, sky.staged(weather, [drop], time: 9), land)
@@ -95,9 +93,9 @@ test "a breakthrough can be seen well above the lid, and a solid cloud up there 
 }
 
 test "cold, rainy air isn't outflow until it reaches the ground" {
-  var weather = sky.air_with_cloud(air.gram, (_, row) => row == 20)
+  var weather = Climate {}.dawn_air()
   var lookout = Lookout {}, diary = Diary { breakthrough: 5 }
-  drop = Drop { x: 48 * rain.fine, y: 3 * rain.fine, water: 1 }
+  drop = drop_in(48, 3)
   lookout.observe(edit diary, sky.staged(weather), Ground {})
   weather.heat[drop.cell()] -= 4 * air.degree
   lookout.observe(edit diary, sky.staged(weather, [drop], time: 9), Ground {})
@@ -127,8 +125,7 @@ test "outflow is cold air that rain has just brought down, wherever that rain dr
     for _ in 0..sun.steps_per_hour { lookout.observe(edit diary, calm, land) }
   }
 
-  row = max(lowest_row, land.elevation(column))
-  drop = Drop { x: column * rain.fine, y: row * rain.fine + 1, water: 1 }
+  drop = drop_in(column, max(lowest_row, land.elevation(column)), place: rain.middle)
   drops: List<Drop> = if has_rain { [drop] } else { [] }
   lookout.observe(edit diary, sky.staged(weather, drops, time: 9), land)
   expect (diary.outflow is not none) == (has_rain and not has_been_lying)

@@ -68,8 +68,9 @@ fn dawn_scene() -> Scene { Scene.of(Sky.at_dawn(Climate {}, 1), Ground {}) }
 
 test "a drop is drawn over the plot whose gauge will count it" {
   var marks = Marks()
-  for x in [6 * rain.fine - 1, 6 * rain.fine] {
-    mark_drop(edit marks, Frame.new((80, 20)), dawn_scene(), Drop { x, y: 5 * rain.fine, water: 1 })
+  on_edge = rain.drop_in(6, 5)
+  for drop in [Drop { ..on_edge, x: on_edge.x - 1 }, on_edge] {
+    mark_drop(edit marks, Frame.new((80, 20)), dawn_scene(), drop)
   }
 
   expect marks.keys() == [(4, 16), (5, 16)]
@@ -157,7 +158,7 @@ test "on any terminal, cloud is drawn where the sky has it, and nowhere else" {
 }
 
 test "damp air and rain aren't drawn as cloud" {
-  drops = List.filled(4, Drop { x: 20 * rain.fine, y: 6 * rain.fine, water: air.gram })
+  drops = List.filled(4, rain.drop_in(20, 6, air.gram))
   full = Block { left: 10, bottom: 4, grams: 0 }.in_air()
   support = each(ColorSupport.ansi256, :ansi16, :no_color, :plain)
   expect not cloud_seen(sky.staged(full, drops, noon), (96, 40), support).has(true)
@@ -175,21 +176,18 @@ fn places_of(glyphs: Str, frame: Frame) -> List<(Int, Int)> {
   places
 }
 
-fn drop_in(column: grid.Column, row: grid.Row) -> Drop {
-  Drop { x: column * rain.fine + rain.fine / 2, y: row * rain.fine + rain.fine / 2, water: 1 }
-}
-
 test "on any terminal, every drop in clear air is drawn where it is, and no others are" {
-  in_cloud = drop_in(68, 21)
-  curtain = List.filled_by(grid.columns, column => drop_in(grid.wrap(column), 10))
-  drops = [drop_in(0, 38), in_cloud, drop_in(68, 16), drop_in(95, 2)] + curtain
+  in_cloud = (68, 21)
+  curtain = List.filled_by(grid.columns, column => (column, 10))
+  cells = [(0, 38), in_cloud, (68, 16), (95, 2)] + curtain
+  drops = cells.map(((column, row)) => rain.drop_in(column, row, place: rain.middle))
   weather = sky.staged(Block { left: 60, bottom: 18, grams: 2 }.in_air(), drops, noon)
   expect places_of("╎", drawn_sky(weather, (80, 20), each(ColorSupport.all)))
     == [(0, 0), (57, 11)] + List.filled_by(80, column => (column, 14)) + [(79, 18)]
 }
 
 test "a bolt is drawn while it flashes, and only then" {
-  drops = List.filled(400, drop_in(30, 25))
+  drops = List.filled(400, rain.drop_in(30, 25, place: rain.middle))
   is_flashing = each(true, false)
   time = List.filled_by(sun.dusk, at => lightning.bolt(drops, at) is not none).find(is_flashing)
     else panic("such a storm flashes now and then")

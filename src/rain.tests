@@ -4,8 +4,15 @@ import ./ground { Ground, Plot }
 
 const flat = Ground {}.terrain()
 
-fn drop_at(column: Column, row: Row) -> Drop {
-  Drop { x: column * fine, y: row * fine, water: drop_water }
+// A place in a cell, as shares of its width and its height from the bottom left.
+pub type Place = (F64, F64)
+
+const corner: Place = (0.0, 0.0)
+pub const middle: Place = (0.5, 0.5)
+
+// Returns a drop in this cell. Unless it's given more water, it's too light to move the air.
+pub fn drop_in(column: Column, row: Row, water: Amount = 1, place: Place = corner) -> Drop {
+  Drop { x: to_fine(F64(column) + place.0), y: to_fine(F64(row) + place.1), water }
 }
 
 pub fn falling(drops: [Drop]) -> Rain { Rain { drops: copy drops } }
@@ -26,7 +33,7 @@ test "a thin cloud doesn't rain, and a thick one rains where it is" {
 }
 
 test "each drop is counted once, when it lands, in the gauge below it" {
-  var shower = Rain { drops: [drop_at(0, 1), drop_at(5, 1), drop_at(6, 1), drop_at(95, 3)] }
+  var shower = Rain { drops: [drop_in(0, 1), drop_in(5, 1), drop_in(6, 1), drop_in(95, 3)] }
   for step in 1..=30 {
     shower.fall(Wind.calm())
     shower.land(flat)
@@ -38,15 +45,15 @@ test "each drop is counted once, when it lands, in the gauge below it" {
 }
 
 test "a hill that's raised into the rain catches the drops that it meets" {
-  var land = Ground {}, shower = Rain { drops: [drop_at(8, 3), drop_at(8, 7), drop_at(14, 3)] }
+  var land = Ground {}, shower = Rain { drops: [drop_in(8, 3), drop_in(8, 7), drop_in(14, 3)] }
   land.plots[1] = Plot { height: 3 }
   shower.land(land.terrain())
-  expect shower.gauges[1] == 1 and shower.drops == [drop_at(8, 7), drop_at(14, 3)]
+  expect shower.gauges[1] == 1 and shower.drops == [drop_in(8, 7), drop_in(14, 3)]
 }
 
 test "a drop that dries up chills the air, and no gauge counts it" {
   dawn = Climate {}.dawn_air()
-  var sky = copy dawn, shower = Rain { drops: [drop_at(3, 2)] }
+  var sky = copy dawn, shower = Rain { drops: [drop_in(3, 2, drop_water)] }
   for _ in 0..200 { shower.evaporate(edit sky) }
   cell = grid.cell_at(3, 2)
   expect shower.drops.is_empty() and shower.gauges.sum() == 0
@@ -62,13 +69,13 @@ fn after_falling(drop: Drop, breeze: Wind) -> Drop {
 
 test "the wind blows a drop along, and a strong updraft lifts one" {
   rising = flow.updraft(100, Ground {})
-  (left, right, inside) = (drop_at(45, 7), drop_at(50, 7), drop_at(48, 10))
+  (left, right, inside) = (drop_in(45, 7), drop_in(50, 7), drop_in(48, 10))
   expect after_falling(left, rising).x > left.x and after_falling(right, rising).x < right.x
   expect after_falling(inside, rising).y > inside.y > after_falling(inside, Wind.calm()).y
 }
 
 test "a drop that drifts out of one side comes back in at the other" {
   last = grid.columns * fine - 1
-  expect after_falling(Drop { ..drop_at(0, 5), drift: -1 }, Wind.calm()).x == last
-  expect after_falling(Drop { ..drop_at(0, 5), x: last, drift: 1 }, Wind.calm()).x == 0
+  expect after_falling(Drop { ..drop_in(0, 5), drift: -1 }, Wind.calm()).x == last
+  expect after_falling(Drop { ..drop_in(0, 5), x: last, drift: 1 }, Wind.calm()).x == 0
 }

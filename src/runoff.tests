@@ -68,7 +68,7 @@ test "each plot keeps its own turn, which only a drop that could go either way a
   expect water.drops[..5] == [1, 0, 2, 0, 0]
 }
 
-// A slow version, from the ticket's words.
+// A slow version of the rules that README.md and NOTES.md give. It shares no code with Runoff.
 type Model { runoff: List<Int> = List.filled(16, 0), forks: List<Int> = [] }
 
 fn Model.land_drop(edit self, start: Int, land: Ground) {

@@ -1,6 +1,6 @@
 // Whole days are too slow to run here, so they're in test/days.stet.
 import ./ground { Plot }
-import ./rain { Drop }
+import ./rain { Drop, drop_in }
 
 // Returns a calm sky with this air and these drops in it.
 pub fn staged(take weather: Air, drops: [Drop] = [], time: Time = 0) -> Sky {
@@ -38,7 +38,7 @@ fn rise_with(heat: Int = 0, vapor: Int = 0, raindrops: Size = 0) -> F64 {
     for column in 46..50 {
       weather.heat[grid.cell_at(column, row)] += heat
       weather.water[grid.cell_at(column, row)] += vapor
-      drops.grow_by(raindrops, Drop { x: column * rain.fine, y: row * rain.fine, water: air.gram })
+      drops.grow_by(raindrops, drop_in(column, row, air.gram))
     }
   }
 
@@ -73,12 +73,7 @@ pub fn air_with_cloud(cloud: air.Amount, is_picked: fn(grid.Column, grid.Row) ->
 }
 
 test "a hill that's raised into a rainy cloud counts the drops that it meets, and no more" {
-  drops = List.filled_by(grid.columns, column => Drop {
-    x: column * rain.fine,
-    y: 4 * rain.fine,
-    water: air.gram,
-  })
-
+  drops = List.filled_by(grid.columns, column => drop_in(column, 4, air.gram))
   var sky = staged(air_with_cloud(2 * air.gram, (_, row) => row == 4), drops)
   sky.step(Ground { plots: [Plot { height: 3 }; ground.plot_count] })
   expect sky.rain.gauges == [ground.plot_width; ground.plot_count]
@@ -103,12 +98,7 @@ pub fn unsettled(seed: Int, time: Time) -> Sky {
     weather.heat[cell] += rng.between(-4 * air.degree, 4 * air.degree)
     weather.water[cell] += rng.between(-2 * air.gram, 12 * air.gram)
     if rng.chance(0.2) {
-      (column, row) = (cell % grid.columns, cell / grid.columns)
-      drops.push(Drop {
-        x: column * rain.fine,
-        y: row * rain.fine + rain.fine / 2,
-        water: air.gram,
-      })
+      drops.push(drop_in(cell % grid.columns, cell / grid.columns, air.gram, rain.middle))
     }
   }
 

@@ -1,8 +1,6 @@
 // A Session runs the view with no terminal.
 import extra/tui
-import ./climate { Climate }
 import ./ground { Ground }
-import ./rain { Drop }
 import ./sky
 
 const up = "\x1b[A"
@@ -133,15 +131,9 @@ test "the ground can be seen in the smallest window" {
 }
 
 test "the smallest window shows every gauge in full, even after a deluge" {
-  counts = List.filled_by(ground.plot_count, plot => 1000 + plot)
-  var drops = List<Drop>()
-  for plot, count in counts {
-    drops.grow_by(count, Drop { x: (plot * ground.plot_width + 3) * rain.fine, y: 0, water: 1 })
-  }
-
-  var weather = sky.staged(Climate {}.dawn_air(), drops), player = Player((48, 12))
-  weather.step(Ground {})
-  player.app = app.staged(weather, Ground {})
+  counts: List<Size> = List.filled_by(ground.plot_count, plot => 1000 + plot)
+  var player = Player((48, 12))
+  player.app = app.drenched("", counts)
   shown = player.screen().words().filter_map(word => word.to_int())
   expect shown.filter(number => number >= 1000).sorted() == counts
 }
