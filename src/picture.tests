@@ -1,11 +1,21 @@
-import ./air { Air, Parcel }
+import ./air { Air }
 import ./climate { Climate }
 import ./ground { Plot }
 import ./sun
 
-fn drawn(size: (Int, Int), land: Ground, support: ColorSupport = :true_color) -> Frame {
+const noon = sun.dusk / 2
+
+fn clear_sky(time: sun.Time) -> Sky { sky.staged(Climate {}.dawn_air(), time: time) }
+
+fn drawn(
+  weather: Sky,
+  size: (Int, Int),
+  support: ColorSupport,
+  land: Ground = Ground {},
+  water: Runoff = Runoff.dry(),
+) -> Frame {
   var frame = Frame.new(size)
-  draw(edit frame, Sky.at_dawn(Climate {}, 1), land, Runoff.dry(), support)
+  draw(edit frame, weather, land, water, support)
   frame
 }
 
@@ -28,7 +38,7 @@ test "a pond is blue, a meadow is green, and a hill stands up into the sky" {
   var land = Ground {}
   land.plots[2] = Plot { cover: :pond }
   land.plots[8] = Plot { cover: :field, height: 3 }
-  frame = drawn((80, 20), land)
+  frame = drawn(clear_sky(0), (80, 20), :true_color, land)
   (pond, meadow) = (color_at(frame, 12, 19), color_at(frame, 22, 19))
   expect pond.2 > pond.1 > pond.0 and meadow.1 > max(meadow.0, meadow.2)
   expect color_at(frame, 42, 17).0 < 80 and color_at(frame, 22, 17).0 > 120
@@ -38,7 +48,7 @@ test "with no colors, the lid, the sun and the ground are drawn in characters" {
   var land = Ground {}
   land.plots[2] = Plot { cover: :pond }
   land.plots[3] = Plot { cover: :field, height: 3 }
-  text = drawn((80, 19), land, :no_color).text()
+  text = drawn(clear_sky(0), (80, 19), :no_color, land).text()
   expect text.contains("-".repeat(80)) and text.contains("**") and not text.contains("▀")
   expect text.lines()[17].contains("===")
   expect text.lines()[18].starts_with(`""""""""""~~~~~====="""""`)
@@ -47,24 +57,22 @@ test "with no colors, the lid, the sun and the ground are drawn in characters" {
 test "the sun is on the left at 06:50, and on the right at 19:10" {
   fifty_minutes = 50 * sun.steps_per_hour / 60
   (time, is_left) = each((fifty_minutes, true), (sun.dusk - fifty_minutes, false))
-  var frame = Frame.new((80, 19))
-  weather = sky.staged(Climate {}.dawn_air(), time: time)
-  draw(edit frame, weather, Ground {}, Runoff.dry(), :no_color)
+  frame = drawn(clear_sky(time), (80, 19), :no_color)
   columns = frame.text().lines().filter_map(line => line.find('*'))
   expect not columns.is_empty() and columns.all(column => (column < 40) == is_left)
 }
 
 test "with 256 colors, only those are used" {
-  runs = drawn((80, 19), Ground {}, :ansi256).runs().flat_map(row => row)
+  runs = drawn(clear_sky(0), (80, 19), :ansi256).runs().flat_map(row => row)
   expect runs.all(run => run.style.background is :numbered(_))
 }
 
 test "it can be drawn at any size" {
   size = each((0, 0), (1, 1), (0, 5), (7, 0), (3, 70), (250, 2))
-  expect drawn(size, Ground {}, each(ColorSupport.all)).rows == size.1
+  expect drawn(clear_sky(0), size, each(ColorSupport.all)).rows == size.1
 }
 
-fn dawn_scene() -> Scene { Scene.of(Sky.at_dawn(Climate {}, 1), Ground {}) }
+fn dawn_scene() -> Scene { Scene.of(clear_sky(0), Ground {}) }
 
 test "a drop is drawn over the plot whose gauge will count it" {
   var marks = Marks()
@@ -83,8 +91,6 @@ test "a bolt has one stroke in each row, down to the ground, even at the edge of
   expect marks.keys().map(((_, row)) => row) == [9, 10, 11, 12, 13, 14, 15, 16, 17, 18]
 }
 
-const noon = sun.dusk / 2
-
 // A block of cloud that's 16 cells wide and 6 high. It may go round the right edge.
 data Block { left: grid.Column, bottom: grid.Row, grams: Int }
 
@@ -97,33 +103,21 @@ fn Block.depth(self, x: F64, y: F64) -> F64 {
 
 // Returns the dawn air with this cloud in it. It's no warmer, so only the cloud and its shade show.
 fn Block.in_air(self) -> Air {
-  var weather = Climate {}.dawn_air()
-  for row in @bottom..@bottom + 6 {
-    for column in @left..@left + 16 {
-      cell = grid.cell_at(grid.wrap(column), row)
-      weather.water[cell] = air.capacity(weather.parcel(cell).temperature(0)) + @grams * air.gram
-      weather.heat[cell] -= @grams * air.gram
-    }
-  }
-
-  weather
-}
-
-fn drawn_sky(weather: Sky, size: (Int, Int), support: ColorSupport) -> Frame {
-  var frame = Frame.new(size)
-  draw(edit frame, weather, Ground {}, Runoff.dry(), support)
-  frame
+  sky.air_with_cloud(
+    @grams * air.gram,
+    (column, row) => grid.wrap(column - @left) < 16 and @bottom <= row < @bottom + 6,
+  )
 }
 
 fn hue(color: tui.Color) -> F64 { F64(channels(color).0) / F64(channels(color).2) }
 
 // Returns whether each character looks like cloud, row by row.
 fn cloud_seen(weather: Sky, size: (Int, Int), support: ColorSupport) -> List<Bool> {
-  frame = drawn_sky(weather, size, support)
+  frame = drawn(weather, size, support)
   match support {
     :true_color => {
       // Shade only dims the blue sky, but cloud turns it white or gray.
-      clear = backgrounds(drawn_sky(sky.staged(Climate {}.dawn_air(), time: noon), size, support))
+      clear = backgrounds(drawn(clear_sky(noon), size, support))
       colors = backgrounds(frame)
       List.filled_by(colors.size, at => hue(colors[at]) > hue(clear[at]) + 0.1)
     }
@@ -182,7 +176,7 @@ test "on any terminal, every drop in clear air is drawn where it is, and no othe
   cells = [(0, 38), in_cloud, (68, 16), (95, 2)] + curtain
   drops = cells.map(((column, row)) => rain.drop_in(column, row, place: rain.middle))
   weather = sky.staged(Block { left: 60, bottom: 18, grams: 2 }.in_air(), drops, noon)
-  expect places_of("╎", drawn_sky(weather, (80, 20), each(ColorSupport.all)))
+  expect places_of("╎", drawn(weather, (80, 20), each(ColorSupport.all)))
     == [(0, 0), (57, 11)] + List.filled_by(80, column => (column, 14)) + [(79, 18)]
 }
 
@@ -191,12 +185,12 @@ test "a bolt is drawn while it flashes, and only then" {
   is_flashing = each(true, false)
   time = List.filled_by(sun.dusk, at => lightning.bolt(drops, at) is not none).find(is_flashing)
     else panic("such a storm flashes now and then")
-  frame = drawn_sky(sky.staged(Climate {}.dawn_air(), drops, time), (80, 20), :true_color)
+  frame = drawn(sky.staged(Climate {}.dawn_air(), drops, time), (80, 20), :true_color)
   expect places_of("\u{2571}\u{2572}", frame).size == if is_flashing { 10 } else { 0 }
 }
 
 test "the still air of a valley at dawn isn't drawn as cold outflow" {
-  expect places_of("_", drawn((80, 19), ground.valley(), :no_color)).is_empty()
+  expect places_of("_", drawn(clear_sky(0), (80, 19), :no_color, ground.valley())).is_empty()
 }
 
 // Returns the colors of the pixels in the frame's first column, from the top down.
@@ -208,10 +202,10 @@ fn first_pixels(frame: Frame) -> List<tui.Color> {
 }
 
 test "at any height and on any terminal, the lid is drawn in its place, and so is the ground" {
-  dawn_air = sky.staged(Climate {}.dawn_air(), time: noon)
+  weather = clear_sky(noon)
   support = each(ColorSupport.all)
   for height in fewest_rows..=70 {
-    frame = drawn_sky(dawn_air, (48, height), support)
+    frame = drawn(weather, (48, height), support)
     (is_lid, has_ground) = match support {
       :true_color => {
         colors = first_pixels(frame)
@@ -235,18 +229,6 @@ test "at any height and on any terminal, the lid is drawn in its place, and so i
   }
 }
 
-fn drawn_wet(
-  water: Runoff,
-  land: Ground,
-  time: sun.Time,
-  size: (Int, Int),
-  support: ColorSupport,
-) -> Frame {
-  var frame = Frame.new(size)
-  draw(edit frame, sky.staged(Climate {}.dawn_air(), time: time), land, water, support)
-  frame
-}
-
 // Returns the halves of plots that have water on them, counted from the left edge of the sky.
 fn wet_halves(frame: Frame) -> List<Int> {
   Set.of(places_of("≈•", frame).map(((column, _)) => (2 * column + 1) * 16 / frame.columns))
@@ -259,14 +241,14 @@ test "on any terminal, water trickles on the slopes that drops ran down, and on 
   (count, halves) = each((0, List<Int>()), (1, [2, 4]), (2, [2, 4, 5, 7, 9]))
   size = each((48, fewest_rows), (80, 18), (131, 50))
   water = runoff.of_shower(2, count, land, noon)
-  expect wet_halves(drawn_wet(water, land, noon, size, each(ColorSupport.all))) == halves
+  expect wet_halves(drawn(clear_sky(noon), size, each(ColorSupport.all), land, water)) == halves
 }
 
 test "a trickle lies along the top of the ground, and leaves the sky as it was" {
   land = runoff.shaped("01321g")
   size = (each(48, 80), each(fewest_rows, 4, 18, 50))
-  dry = drawn_wet(Runoff.dry(), land, noon, size, :no_color)
-  wet = drawn_wet(runoff.of_shower(2, 2, land, noon), land, noon, size, :no_color)
+  dry = drawn(clear_sky(noon), size, :no_color, land)
+  wet = drawn(clear_sky(noon), size, :no_color, land, runoff.of_shower(2, 2, land, noon))
   earth = places_of(`",`, dry)
   for (column, row) in places_of("≈•", wet) {
     expect earth.has((column, row)) and not earth.has((column, row - 1))
@@ -284,7 +266,7 @@ test "a trickle is gone after 5 minutes, at dusk, or once its slope is leveled" 
     (sun.dusk - 1, sun.dusk, "01", false),
   )
   water = runoff.of_shower(1, 1, runoff.shaped("01"), landed)
-  frame = drawn_wet(water, runoff.shaped(shape), now, (80, 18), :no_color)
+  frame = drawn(clear_sky(now), (80, 18), :no_color, runoff.shaped(shape), water)
   expect wet_halves(frame) == if is_seen { [2] } else { [] }
 }
 
@@ -292,7 +274,7 @@ test "ripples move downhill" {
   land = runoff.shaped("03")
   water = runoff.of_shower(1, 2, land, noon)
   ripples = [noon, noon + steps_per_ripple]
-    .map(now => places_of("•", drawn_wet(water, land, now, (96, 18), :no_color)))
+    .map(now => places_of("•", drawn(clear_sky(now), (96, 18), :no_color, land, water)))
     .map(places => places.map(place => place.0).sorted())
   expect ripples == [[6, 9], [8, 10]]
 }
