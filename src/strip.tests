@@ -1,4 +1,6 @@
+import ./app
 import ./ground { Plot }
+import ./player { Player, plot_row, up }
 
 type Width = Int where min_width <= it <= 300
 
@@ -87,4 +89,37 @@ test "all runoff can be read in full, and leaves the gauges as they were" (
   expect lines[..above.size] == above and not lines.has("")
   shown = lines[above.size..].flat_map(line => line.words().map(word => "{word}"))
   expect shown.sorted() == runoff.filter(drops => drops > 0).map(drops => "+{drops}").sorted()
+}
+
+test "the smallest window shows every gauge in full, even after a deluge" {
+  counts: List<Size> = List.filled_by(ground.plot_count, plot => 1000 + plot)
+  var player = Player((48, 12), game: app.drenched("", counts))
+  shown = player.screen().words().filter_map(word => word.to_int())
+  expect shown.filter(number => number >= 1000).sorted() == counts
+}
+
+test "the marks follow the work at once, and the top line has those that the cursor covers" {
+  var player = Player()
+  for number in 1..=ground.plot_count {
+    _ = player.work_on(number, if number is 3 | 5 | 8 { "f{up}" } else { "p" })
+  }
+
+  ponds = " ~~~ ".repeat(6) + "[~~~]"
+  expect plot_row(player.screen()) == " ~~~  ~~~ <===> iii <===> iii  iii <===> ~~~ {ponds}"
+  expect player.screen().contains("Plot 16: pond  ") and not player.screen().contains("+")
+  expect player.work_on(5, "").contains("Plot 5: dark field on a low hill <>  ")
+  expect plot_row(player.screen()).starts_with(" ~~~  ~~~ <===> iii [===] iii ")
+
+  expect player.work_on(9, up).contains("Plot 9: meadow on a low hill >  ")
+  expect player.work_on(8, "").contains("Plot 8: dark field on a low hill <  ")
+  expect plot_row(player.work_on(16, "")).ends_with(`iii <===  """>` + ponds)
+  _ = player.work_on(9, "p")
+  expect plot_row(player.work_on(16, "")).ends_with("iii <===> ~~~ {ponds}")
+}
+
+test "the top line keeps a plot's marks and the score in any window that the game fits" {
+  var player = Player((each(48, 49, 60, 70, 71, 72), 12))
+  top = player.work_on(16, "f{up}{up}{up}").lines()[0]
+  expect top.starts_with("Day 1  06:00 paused  Plot 16: ") and top.ends_with("  Gardens 0/3")
+  expect top.contains("… <>  ") or top.contains("dark field on a high hill <>  ")
 }
