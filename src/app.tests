@@ -1,4 +1,4 @@
-import ./air
+import ./air { degree, gram }
 import ./climate { Climate }
 import ./rain { Drop, drop_in }
 
@@ -35,12 +35,12 @@ pub fn staged(weather: Sky, land: Ground, diary: Diary = Diary {}) -> App {
 }
 
 test "the game notices outflow on a hilltop" {
-  var weather = Climate {}.dawn_air()
-  drop = drop_in(10, 6, air.gram, rain.middle)
+  var air = Climate {}.dawn_air()
+  drop = drop_in(10, 6, gram, rain.middle)
   var lookout = Lookout {}, diary = Diary { breakthrough: 0 }
-  lookout.observe(edit diary, sky.staged(weather), ground.valley())
-  weather.heat[drop.cell()] -= 4 * air.degree
-  var app = App { ..staged(sky.staged(weather, [drop]), ground.valley(), diary), lookout }
+  lookout.observe(edit diary, sky.staged(air), ground.valley())
+  air.heat[drop.cell()] -= 4 * degree
+  var app = App { ..staged(sky.staged(air, [drop]), ground.valley(), diary), lookout }
   app.run(1)
   expect app.diary.outflow == 1
 }

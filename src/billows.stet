@@ -13,8 +13,8 @@ const min_cloud: F32 = 0.45
 
 // Returns where this point is on the lump that it's part of, from -1 at the lump's bottom to 1 at
 // its top, or none if it's only a wisp between lumps.
-pub fn height_on_lump(view: Scene, point: Vec2) -> F32? {
-  lift = vec2(0.0, F32(view.time) * rise_per_step)
+pub fn height_on_lump(scene: Scene, point: Vec2) -> F32? {
+  lift = vec2(0.0, F32(scene.time) * rise_per_step)
   square = (point - lift) * (1.0 / spacing)
   (left, bottom) = (square.x.floor().to_int_clamped(), square.y.floor().to_int_clamped())
 
@@ -23,7 +23,7 @@ pub fn height_on_lump(view: Scene, point: Vec2) -> F32? {
     for row in bottom - 1..=bottom + 1 {
       center = lump_center(column, row) + lift
       distance = (point - center).length()
-      if distance < nearest and view.spot(center.x, center.y).cloud >= min_cloud {
+      if distance < nearest and scene.spot(center.x, center.y).cloud >= min_cloud {
         (nearest, height) = (distance, (point.y - center.y) / radius)
       }
     }

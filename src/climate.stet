@@ -51,40 +51,40 @@ fn percent_humidity(row: Row) -> Int {
 fn rows_within(row: Row, bottom: Int, top: Int) -> Int { row.clamp(bottom, top) - bottom }
 
 pub fn Climate.dawn_air(self) -> Air {
-  var sky = Air { heat: [0; grid.cell_count], water: [0; grid.cell_count] }
+  var air = Air { heat: [0; grid.cell_count], water: [0; grid.cell_count] }
   for row in 0..rows {
     parcel = @parcel(row)
     for column in 0..columns {
-      sky.heat[cell_at(column, row)] = parcel.heat
-      sky.water[cell_at(column, row)] = parcel.water
+      air.heat[cell_at(column, row)] = parcel.heat
+      air.water[cell_at(column, row)] = parcel.water
     }
   }
 
-  sky
+  air
 }
 
 // Mixes the upper air with the wide sky for one step.
-pub fn Climate.mix_into(self, edit sky: Air, clouds: Layer) {
-  for row in lid_top - 1..rows { spread_sinking_air(edit sky, clouds, @parcel(row)) }
+pub fn Climate.mix_into(self, edit air: Air, clouds: Layer) {
+  for row in lid_top - 1..rows { spread_sinking_air(edit air, clouds, @parcel(row)) }
   for row in lid_bottom + 1..rows {
     outside = @parcel(row)
     steps = if row >= anvil_bottom { anvil_mixing_steps } else { mixing_steps }
     for cell in row * columns..(row + 1) * columns {
-      sky.heat[cell] -= (sky.heat[cell] - outside.heat) / steps
-      sky.water[cell] -= (sky.water[cell] - outside.water) / steps
+      air.heat[cell] -= (air.heat[cell] - outside.heat) / steps
+      air.water[cell] -= (air.water[cell] - outside.water) / steps
     }
   }
 }
 
 // Every cell in the row loses the same heat and gains the same water. That favors cloudy cells, in
 // which more water condenses and gives some of the heat back.
-fn spread_sinking_air(edit sky: Air, clouds: Layer, outside: Parcel) {
+fn spread_sinking_air(edit air: Air, clouds: Layer, outside: Parcel) {
   row = outside.row
-  warmth = max(mean(sky.heat, row) + mean(clouds, row) - outside.heat, 0)
-  dryness = max(outside.water - mean(sky.water, row), 0)
+  warmth = max(mean(air.heat, row) + mean(clouds, row) - outside.heat, 0)
+  dryness = max(outside.water - mean(air.water, row), 0)
   for cell in row * columns..(row + 1) * columns {
-    sky.heat[cell] -= warmth / warmth_spreading_steps
-    sky.water[cell] += dryness / dryness_spreading_steps
+    air.heat[cell] -= warmth / warmth_spreading_steps
+    air.water[cell] += dryness / dryness_spreading_steps
   }
 }
 

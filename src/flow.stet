@@ -17,15 +17,15 @@ const draft_per_churn = 3
 type Flow { rightward: [Int; cell_count], upward: [Int; cell_count] }
 
 // Moves the air's heat and water by one step of this wind.
-pub fn carry(edit sky: Air, wind: Wind) {
-  claim sky.water.sum() == (old sky.water).sum()
-  claim sky.heat.sum() == (old sky.heat).sum()
+pub fn carry(edit air: Air, wind: Wind) {
+  claim air.water.sum() == (old air.water).sum()
+  claim air.heat.sum() == (old air.heat).sum()
 
   parts = parts_needed(wind)
   flow = Flow.of(wind, parts)
   for _ in 0..parts {
-    flow.carry(edit sky.heat)
-    flow.carry(edit sky.water)
+    flow.carry(edit air.heat)
+    flow.carry(edit air.water)
   }
 }
 

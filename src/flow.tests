@@ -1,3 +1,4 @@
+import ./air { degree, gram }
 import ./ground { Ground, Plot }
 import ./wind { Lightness }
 
@@ -5,7 +6,7 @@ import ./wind { Lightness }
 pub fn updraft(degrees: Int, land: Ground) -> Wind {
   var lightness: Lightness = [0; cell_count], stirred = Wind.calm()
   for row in 8..12 {
-    for column in 46..50 { lightness[cell_at(column, row)] = degrees * air.degree }
+    for column in 46..50 { lightness[cell_at(column, row)] = degrees * degree }
   }
 
   for _ in 0..10 { stirred.step(lightness, land.terrain()) }
@@ -13,36 +14,36 @@ pub fn updraft(degrees: Int, land: Ground) -> Wind {
 }
 
 fn even_air() -> Air {
-  Air { heat: [300 * air.degree; cell_count], water: [0; cell_count] }
+  Air { heat: [300 * degree; cell_count], water: [0; cell_count] }
 }
 
 test "an updraft lifts damp air, and keeps all of its water" {
-  var sky = even_air()
-  sky.water[cell_at(48, 10)] = 10 * air.gram
+  var air = even_air()
+  air.water[cell_at(48, 10)] = 10 * gram
   rising = updraft(20, Ground {})
-  for _ in 0..5 { carry(edit sky, rising) }
-  expect sky.water.sum() == 10 * air.gram
-  expect sky.water[cell_at(48, 11)] > air.gram and sky.water[cell_at(48, 9)] == 0
+  for _ in 0..5 { carry(edit air, rising) }
+  expect air.water.sum() == 10 * gram
+  expect air.water[cell_at(48, 11)] > gram and air.water[cell_at(48, 9)] == 0
 }
 
 test "even a gale leaves evenly warm air even, to a thousandth of a degree" {
-  var sky = even_air()
+  var air = even_air()
   gale = updraft(100, Ground {})
   expect parts_needed(gale) > 1
-  carry(edit sky, gale)
-  expect sky.heat.all(heat => (heat - 300 * air.degree).abs() < air.degree / 1000)
+  carry(edit air, gale)
+  expect air.heat.all(heat => (heat - 300 * degree).abs() < degree / 1000)
 }
 
 test "nothing is carried into a hill or out of it" {
-  var land = Ground {}, sky = even_air()
+  var land = Ground {}, air = even_air()
   land.plots[7] = Plot { height: 3 }
   for column in 0..columns {
-    for row in 0..land.elevation(column) { sky.water[cell_at(column, row)] = air.gram }
+    for row in 0..land.elevation(column) { air.water[cell_at(column, row)] = gram }
   }
 
-  buried = copy sky.water
-  carry(edit sky, updraft(20, land))
-  expect sky.water == buried
+  buried = copy air.water
+  carry(edit air, updraft(20, land))
+  expect air.water == buried
 }
 
 test slope {
@@ -54,9 +55,9 @@ test slope {
 }
 
 test "an updraft shares its water with the air on both sides" {
-  var sky = even_air()
-  for row in 0..rows { sky.water[cell_at(48, row)] = 10 * air.gram }
+  var air = even_air()
+  for row in 0..rows { air.water[cell_at(48, row)] = 10 * gram }
   rising = Flow { rightward: [0; cell_count], upward: [whole / 10; cell_count] }
-  rising.carry(edit sky.water)
-  expect sky.water[cell_at(47, 10)] == air.gram / 3 and sky.water[cell_at(49, 10)] == air.gram / 3
+  rising.carry(edit air.water)
+  expect air.water[cell_at(47, 10)] == gram / 3 and air.water[cell_at(49, 10)] == gram / 3
 }

@@ -76,24 +76,24 @@ pub fn Palette.distance_to_sun(self, x: F32, y: F32) -> F32 {
   vec2(x - @sun_at.x, (y - @sun_at.y) * @stretch).length()
 }
 
-pub fn Palette.color(self, view: Scene, x: F32, y: F32) -> Rgb {
-  surface = view.surface(x)
-  if y < surface { return @earth(view, x, surface, surface - y) }
+pub fn Palette.color(self, scene: Scene, x: F32, y: F32) -> Rgb {
+  surface = scene.surface(x)
+  if y < surface { return @earth(scene, x, surface, surface - y) }
 
-  spot = view.pixel(x, y, @pixel_height)
+  spot = scene.pixel(x, y, @pixel_height)
   behind = @clear_air(spot, x, y)
   if spot.cloud <= 0.0 { return behind }
 
   opacity = smoothstep(0.0, 0.6, spot.cloud)
-  match billows.height_on_lump(view, vec2(x, y)) {
+  match billows.height_on_lump(scene, vec2(x, y)) {
     some(height) => behind.mix(@cloud(spot, height), opacity)
     none => behind.mix(@cloud(spot, 0.0), 0.45 * opacity)
   }
 }
 
-fn Palette.earth(self, view: Scene, x: F32, surface: F32, depth: F32) -> Rgb {
-  color = cover_color(view.cover(x)).mix(subsoil, 0.7 * smoothstep(1.2, 4.0, depth))
-  color.times(@mood.land) * (0.55 + 0.45 * view.spot(x, surface).light)
+fn Palette.earth(self, scene: Scene, x: F32, surface: F32, depth: F32) -> Rgb {
+  color = cover_color(scene.cover(x)).mix(subsoil, 0.7 * smoothstep(1.2, 4.0, depth))
+  color.times(@mood.land) * (0.55 + 0.45 * scene.spot(x, surface).light)
 }
 
 fn Palette.clear_air(self, spot: Spot, x: F32, y: F32) -> Rgb {

@@ -34,26 +34,26 @@ table Mark       | glyph: Str | color: tui.Color {
 pub fn draw(edit frame: Frame, weather: Sky, land: Ground, water: Runoff, support: ColorSupport) {
   if frame.columns == 0 or frame.rows == 0 { return }
 
-  view = Scene.of(weather, land)
+  scene = Scene.of(weather, land)
   cell_width = F32(frame.columns) / F32(grid.columns)
   cell_height = 2.0 * F32(frame.rows) / F32(grid.rows)
   paints =
     Palette.at(weather.time, cell_height / cell_width, height_shown(frame) / F32(2 * frame.rows))
-  var marks = marks_of(frame, view, weather)
-  mark_trickles(edit marks, frame, view, land, water)
+  var marks = marks_of(frame, scene, weather)
+  mark_trickles(edit marks, frame, scene, land, water)
   for row in 0..frame.rows {
     for column in 0..frame.columns {
       x = across_at(frame, column)
       (upper, lower) = (height_at(frame, row, 0.25), height_at(frame, row, 0.75))
       character = match support {
         :true_color =>
-          pixels(to_color(paints.color(view, x, upper)), to_color(paints.color(view, x, lower)))
+          pixels(to_color(paints.color(scene, x, upper)), to_color(paints.color(scene, x, lower)))
         :ansi256 => pixels(
-          sketch.ink_at(view, paints, x, upper).pixel(view.time),
-          sketch.ink_at(view, paints, x, lower).pixel(view.time),
+          sketch.ink_at(scene, paints, x, upper).pixel(scene.time),
+          sketch.ink_at(scene, paints, x, lower).pixel(scene.time),
         )
         :ansi16 | :no_color | :plain =>
-          lettered(sketch.ink_at(view, paints, x, upper), sketch.ink_at(view, paints, x, lower))
+          lettered(sketch.ink_at(scene, paints, x, upper), sketch.ink_at(scene, paints, x, lower))
       }
 
       if marks.get((column, row)) is some(mark) {
@@ -109,29 +109,29 @@ fn row_at(frame: Frame, height: F32) -> Int {
 // Marks by their column and row in the frame.
 type Marks = Map<(Int, Int), Mark>
 
-fn marks_of(frame: Frame, view: Scene, weather: Sky) -> Marks {
+fn marks_of(frame: Frame, scene: Scene, weather: Sky) -> Marks {
   var marks = Marks()
-  for drop in weather.rain.drops { mark_drop(edit marks, frame, view, drop) }
+  for drop in weather.rain.drops { mark_drop(edit marks, frame, scene, drop) }
   if lightning.bolt(weather.rain.drops, weather.time) is some(bolt) {
-    mark_bolt(edit marks, frame, view, bolt)
+    mark_bolt(edit marks, frame, scene, bolt)
   }
 
   marks
 }
 
 // A drop is hidden until it falls out of its cloud, and again in the character that has the ground.
-fn mark_drop(edit marks: Marks, frame: Frame, view: Scene, drop: Drop) {
+fn mark_drop(edit marks: Marks, frame: Frame, scene: Scene, drop: Drop) {
   column = drop.x * frame.columns / (grid.columns * rain.fine)
   row = row_at(frame, F32(drop.y) / F32(rain.fine))
-  is_clear = view.spot(across_at(frame, column), height_at(frame, row, 0.5)).cloud < 0.5
-  if is_clear and is_above_ground(frame, view, column, row) { marks[(column, row)] = :raindrop }
+  is_clear = scene.spot(across_at(frame, column), height_at(frame, row, 0.5)).cloud < 0.5
+  if is_clear and is_above_ground(frame, scene, column, row) { marks[(column, row)] = :raindrop }
 }
 
-fn mark_bolt(edit marks: Marks, frame: Frame, view: Scene, bolt: Bolt) {
+fn mark_bolt(edit marks: Marks, frame: Frame, scene: Scene, bolt: Bolt) {
   var rng = random.new(bolt.seed), was_rightward = false
   var column = bolt.column * frame.columns / grid.columns
   var row = row_at(frame, F32(lightning.top_row))
-  while is_above_ground(frame, view, column, row) {
+  while is_above_ground(frame, scene, column, row) {
     // A stroke that turns back stays in its column, so that the two meet at a corner.
     is_rightward = rng.chance(0.5)
     if is_rightward == was_rightward {
@@ -145,21 +145,21 @@ fn mark_bolt(edit marks: Marks, frame: Frame, view: Scene, bolt: Bolt) {
 }
 
 // A trickle takes the top character of the ground, so it never hides the lid, a cloud or a drop.
-fn mark_trickles(edit marks: Marks, frame: Frame, view: Scene, land: Ground, water: Runoff) {
+fn mark_trickles(edit marks: Marks, frame: Frame, scene: Scene, land: Ground, water: Runoff) {
   for column in 0..frame.columns {
     across = across_at(frame, column).to_int_clamped(0, grid.columns - 1)
     side = ground.side_of(across)
-    if not water.is_trickling(ground.plot_of(across), side, land, view.time) { continue }
+    if not water.is_trickling(ground.plot_of(across), side, land, scene.time) { continue }
 
     var row = 0
-    while is_above_ground(frame, view, column, row) { row += 1 }
-    has_ripple = (column * side.step - view.time / steps_per_ripple) % 3 == 0
+    while is_above_ground(frame, scene, column, row) { row += 1 }
+    has_ripple = (column * side.step - scene.time / steps_per_ripple) % 3 == 0
     marks[(column, row)] = if has_ripple { :ripple } else { :trickle }
   }
 }
 
-fn is_above_ground(frame: Frame, view: Scene, column: Int, row: Int) -> Bool {
-  height_at(frame, row, 0.75) >= view.surface(across_at(frame, column))
+fn is_above_ground(frame: Frame, scene: Scene, column: Int, row: Int) -> Bool {
+  height_at(frame, row, 0.75) >= scene.surface(across_at(frame, column))
 }
 
 // Colors are rounded to steps of 4, so that fewer characters change from one frame to the next.

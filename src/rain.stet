@@ -79,17 +79,17 @@ pub fn Rain.load(self) -> Layer {
 }
 
 // Turns some thick cloud into drops. The heat that their water gave off stays in the air.
-pub fn Rain.form(edit self, edit sky: Air, clouds: Layer, terrain: Terrain, edit rng: Rng) {
-  proved require sky.has_right_clouds(clouds)
+pub fn Rain.form(edit self, edit air: Air, clouds: Layer, terrain: Terrain, edit rng: Rng) {
+  proved require air.has_right_clouds(clouds)
 
-  claim sky.water.sum() + @water() == (old sky.water).sum() + (old self).water()
-  claim every cell in 0..cell_count { 0 <= (old sky.water)[cell] - sky.water[cell] <= clouds[cell] }
+  claim air.water.sum() + @water() == (old air.water).sum() + (old self).water()
+  claim every cell in 0..cell_count { 0 <= (old air.water)[cell] - air.water[cell] <= clouds[cell] }
   claim (old @drops).is_prefix_of(@drops)
   claim @gauges == old @gauges and @landed == old @landed
 
   // Each new drop is a full one, and starts in a cell whose cloud gave up that much water.
   claim every drop in @drops[(old @drops).size..] {
-    drop.water == (old sky.water)[drop.cell()] - sky.water[drop.cell()] == drop_water
+    drop.water == (old air.water)[drop.cell()] - air.water[drop.cell()] == drop_water
   }
 
   // None starts inside a hill, where it would be counted without having fallen.
@@ -99,8 +99,8 @@ pub fn Rain.form(edit self, edit sky: Air, clouds: Layer, terrain: Terrain, edit
   for cell, cloud in clouds {
     if ground.is_earth(terrain, cell) { continue }
     if cloud >= drop_water and rng.below(drop_water) < rain_rate(cloud, load[cell] > 0) {
-      sky.water[cell] -= drop_water
-      sky.heat[cell] += drop_water
+      air.water[cell] -= drop_water
+      air.heat[cell] += drop_water
       x = cell % grid.columns * fine + rng.below(fine)
       y = cell / grid.columns * fine + rng.below(fine)
       @drops.push(Drop { x, y, water: drop_water, drift: rng.between(-max_drift, max_drift) })
@@ -155,16 +155,16 @@ pub fn Rain.land(edit self, terrain: Terrain) {
 }
 
 // Drops shrink in dry air, and chill it. That's what makes a storm's cold outflow.
-pub fn Rain.evaporate(edit self, edit sky: Air) {
-  claim sky.water.sum() + @water() == (old sky.water).sum() + (old self).water()
+pub fn Rain.evaporate(edit self, edit air: Air) {
+  claim air.water.sum() + @water() == (old air.water).sum() + (old self).water()
   claim @gauges == old @gauges and @landed == old @landed
 
   for edit drop in @drops {
     cell = drop.cell()
-    vapor = (sky.parcel(cell).thirst() / steps_to_evaporate).clamp(0, drop.water)
+    vapor = (air.parcel(cell).thirst() / steps_to_evaporate).clamp(0, drop.water)
     drop.water -= vapor
-    sky.water[cell] += vapor
-    sky.heat[cell] -= vapor
+    air.water[cell] += vapor
+    air.heat[cell] -= vapor
   }
 
   @drops.retain(drop => drop.water > 0)

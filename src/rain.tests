@@ -1,3 +1,4 @@
+import ./air { degree, gram }
 import ./climate { Climate }
 import ./flow
 import ./ground { Ground, Plot }
@@ -21,8 +22,8 @@ pub fn falling(drops: [Drop]) -> Rain { Rain { drops: copy drops } }
 fn drops_from(cloud: Amount) -> List<Drop> {
   var shower = Rain.dry(), rng = random.new(1), clouds: Layer = [0; cell_count]
   clouds[grid.cell_at(20, 15)] = cloud
-  var sky = Air { heat: [300 * air.degree; cell_count], water: [1000 * air.gram; cell_count] }
-  for _ in 0..1000 { shower.form(edit sky, clouds, flat, edit rng) }
+  var air = Air { heat: [300 * degree; cell_count], water: [1000 * gram; cell_count] }
+  for _ in 0..1000 { shower.form(edit air, clouds, flat, edit rng) }
   shower.drops
 }
 
@@ -53,12 +54,12 @@ test "a hill that's raised into the rain catches the drops that it meets" {
 
 test "a drop that dries up chills the air, and no gauge counts it" {
   dawn = Climate {}.dawn_air()
-  var sky = copy dawn, shower = Rain { drops: [drop_in(3, 2, drop_water)] }
-  for _ in 0..200 { shower.evaporate(edit sky) }
+  var air = copy dawn, shower = Rain { drops: [drop_in(3, 2, drop_water)] }
+  for _ in 0..200 { shower.evaporate(edit air) }
   cell = grid.cell_at(3, 2)
   expect shower.drops.is_empty() and shower.gauges.sum() == 0
-  expect sky.water[cell] == dawn.water[cell] + drop_water
-  expect sky.heat[cell] == dawn.heat[cell] - drop_water
+  expect air.water[cell] == dawn.water[cell] + drop_water
+  expect air.heat[cell] == dawn.heat[cell] - drop_water
 }
 
 fn after_falling(drop: Drop, breeze: Wind) -> Drop {

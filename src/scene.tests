@@ -1,4 +1,5 @@
 import shading
+import ./air { degree }
 import ./billows
 import ./palette { Palette }
 
@@ -40,11 +41,11 @@ test "on any ground, air looks warm or cold only if it differs from the open air
   land: Ground,
   column: grid.Column,
 ) {
-  var weather = sky.warmed_above(land, 3 * air.degree)
-  expect Scene.of(sky.staged(weather), land).spots.all(spot => spot.warmth == 0.0)
+  var air = sky.warmed_above(land, 3 * degree)
+  expect Scene.of(sky.staged(air), land).spots.all(spot => spot.warmth == 0.0)
 
   (cell, degrees) = (cell_at(column, land.elevation(column)), each(-1, 1))
-  weather.heat[cell] += degrees * air.degree
-  warmth = Scene.of(sky.staged(weather), land).spots[cell].warmth
+  air.heat[cell] += degrees * degree
+  warmth = Scene.of(sky.staged(air), land).spots[cell].warmth
   expect 0.8 < warmth * F32(degrees) <= 1.0
 }

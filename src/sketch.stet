@@ -33,12 +33,12 @@ pub fn Ink.pixel(self, time: sun.Time) -> tui.Color {
   :numbered(if sun.height(time) < 0.25 { @at_twilight } else { @by_day })
 }
 
-pub fn ink_at(view: Scene, colors: Palette, x: F32, y: F32) -> Ink {
-  if y < view.surface(x) { return earth_ink(view.cover(x)) }
+pub fn ink_at(scene: Scene, colors: Palette, x: F32, y: F32) -> Ink {
+  if y < scene.surface(x) { return earth_ink(scene.cover(x)) }
 
-  spot = view.pixel(x, y, colors.pixel_height)
+  spot = scene.pixel(x, y, colors.pixel_height)
   if spot.cloud > 0.15 {
-    height = billows.height_on_lump(view, vec2(x, y)) else return :wisp
+    height = billows.height_on_lump(scene, vec2(x, y)) else return :wisp
     light = spot.light + 0.15 * height
     return if light > 0.6 { :lit_cloud } else if light > 0.3 { :dim_cloud } else { :dark_cloud }
   }

@@ -32,7 +32,7 @@ pub fn Soil.soak(edit self, land: Ground, light: Light, time: Time) {
 
 // Warms and dampens the lowest air. The ground gives up its
 // heat a little unevenly, which is what starts the bubbles over a plain.
-pub fn Soil.release(edit self, edit sky: Air, land: Ground, edit rng: Rng) {
+pub fn Soil.release(edit self, edit air: Air, land: Ground, edit rng: Rng) {
   for column in 0..columns {
     cover = land.cover(column)
     released = @stored[column] / cover.delay * (0.5 + rng.float())
@@ -42,9 +42,9 @@ pub fn Soil.release(edit self, edit sky: Air, land: Ground, edit rng: Rng) {
     elevation = land.elevation(column)
     for row in elevation..elevation + surface_rows {
       cell = cell_at(column, row)
-      dryness = (F64(sky.parcel(cell).thirst()) / ample_thirst).clamp(0.0, 1.0)
-      sky.heat[cell] += to_units(share * (1.0 - cover.wetness))
-      sky.water[cell] += to_units(share * cover.wetness * dryness)
+      dryness = (F64(air.parcel(cell).thirst()) / ample_thirst).clamp(0.0, 1.0)
+      air.heat[cell] += to_units(share * (1.0 - cover.wetness))
+      air.water[cell] += to_units(share * cover.wetness * dryness)
     }
   }
 }

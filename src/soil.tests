@@ -1,3 +1,4 @@
+import ./air { degree, gram }
 import ./ground { Plot }
 
 const noon = sun.dusk / 2
@@ -5,19 +6,16 @@ const noon = sun.dusk / 2
 // Returns the heat and the water that one plot gives to the air in 200 steps.
 fn output(plot: Plot, light: F64, grams: Int = 0) -> (Int, Int) {
   var land = Ground {}, earth = Soil.cold(), rng = random.new(1)
-  var sky = Air {
-    heat: [298 * air.degree; grid.cell_count],
-    water: [grams * air.gram; grid.cell_count],
-  }
+  var air = Air { heat: [298 * degree; grid.cell_count], water: [grams * gram; grid.cell_count] }
 
   land.plots[0] = plot
   for _ in 0..200 {
     earth.soak(land, [light; grid.cell_count], noon)
-    earth.release(edit sky, land, edit rng)
+    earth.release(edit air, land, edit rng)
   }
 
   cell = cell_at(2, land.elevation(2))
-  (sky.heat[cell] - 298 * air.degree, sky.water[cell] - grams * air.gram)
+  (air.heat[cell] - 298 * degree, air.water[cell] - grams * gram)
 }
 
 test "fields give the most heat, and ponds the most water" {
@@ -41,13 +39,13 @@ test "the ground gives dry air just the sunshine that it soaked up, as heat or a
   land: Ground,
 ) {
   var earth = Soil.cold(), rng = random.new(1)
-  var sky = Air { heat: [310 * air.degree; grid.cell_count], water: [0; grid.cell_count] }
+  var air = Air { heat: [310 * degree; grid.cell_count], water: [0; grid.cell_count] }
   for _ in 0..1000 { earth.soak(land, [1.0; grid.cell_count], noon) }
-  (stored, held) = (earth.stored.sum(), sky.heat.sum())
-  earth.release(edit sky, land, edit rng)
+  (stored, held) = (earth.stored.sum(), air.heat.sum())
+  earth.release(edit air, land, edit rng)
 
   // Each cell's heat and water are rounded to whole units.
-  given = sky.heat.sum() - held + sky.water.sum()
+  given = air.heat.sum() - held + air.water.sum()
   expect given > 0
   expect (stored - earth.stored.sum() - F64(given)).abs() <= F64(surface_rows * columns)
 }
