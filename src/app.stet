@@ -1,5 +1,5 @@
 // The state of the game, and what the player can do to it. It knows nothing about the screen.
-import ./day { Day }
+import ./day { Day, Watering }
 import ./diary { Diary }
 import ./ground { Ground, PlotIndex, Side, Work, plot_count }
 import ./lookout { Lookout }
@@ -39,7 +39,7 @@ pub type App {
       (old @runoff.trips).is_prefix_of(@runoff.trips)
         and (every plot in 0..plot_count {
           @sky.rain.gauges[plot] >= (old @sky).rain.gauges[plot]
-            and @runoff.drops[plot] >= (old @runoff).drops[plot]
+            and @runoff.gains[plot] >= (old @runoff).gains[plot]
         })
     }
   }
@@ -74,7 +74,9 @@ pub fn App.new(seed: Int) -> App {
   App { seed, day: first, sky: Sky.at_dawn(first.climate, first.seed), ground: land }
 }
 
-spec fn App.water_in(self, plot: PlotIndex) -> Int { @sky.rain.gauges[plot] + @runoff.drops[plot] }
+spec fn App.watering_of(self, plot: PlotIndex) -> Int {
+  @sky.rain.gauges[plot] + @runoff.gains[plot]
+}
 
 pub fn App.move_cursor(edit self, side: Side) { @cursor = ground.neighbor(@cursor, side) }
 
@@ -152,7 +154,7 @@ pub spec fn App.with_question(self, is_open: Bool) -> App {
 // No key goes back to an earlier day, so this only opens a question unless the day is over and won.
 pub fn App.ask_for_next_day(edit self) {
   spec is_won = (old @sky).time == sun.dusk
-    and (every plot in (old @day).gardens { (old self).water_in(plot) >= day.drink })
+    and (every plot in (old @day).gardens { (old self).watering_of(plot) >= day.drink })
 
   claim if is_won {
     @day.number == old @day.number + 1 and @is_asking_to_leave == old @is_asking_to_leave
@@ -192,17 +194,16 @@ fn App.next_day(edit self) {
   @retry_day()
 }
 
-// Returns each plot's gauge and runoff together, which is what counts toward a garden's drink.
-pub fn App.water(self) -> [Size; plot_count] {
-  claim every plot in 0..plot_count { result[plot] == @water_in(plot) }
+pub fn App.watering(self) -> Watering {
+  claim every plot in 0..plot_count { result[plot] == @watering_of(plot) }
 
-  var water = @sky.rain.gauges
-  for plot, drops in @runoff.drops { water[plot] += drops }
-  water
+  var watering: Watering = @sky.rain.gauges
+  for plot, gain in @runoff.gains { watering[plot] += gain }
+  watering
 }
 
 pub fn App.gardens_watered(self) -> Size {
-  claim result == @day.gardens.count(plot => @water_in(plot) >= 60)
+  claim result == @day.gardens.count(plot => @watering_of(plot) >= 60)
 
-  @day.gardens_watered(@water())
+  @day.gardens_watered(@watering())
 }

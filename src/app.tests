@@ -70,13 +70,13 @@ test "working the ground neither moves water that has landed nor takes it back" 
     app.cursor = plot
     app.work(each(Work.all))
     app.run(1)
-    expect app.runoff.drops[..7] == [0, 0, 0, 60, 0, 0, 0] and app.gardens_watered() == 1
+    expect app.runoff.gains[..7] == [0, 0, 0, 60, 0, 0, 0] and app.gardens_watered() == 1
   }
 }
 
 test "each dawn clears the runoff and the turns" {
   var app = drenched("000g1gg", [0, 0, 0, 0, 3])
-  expect app.runoff.drops[..7] == [0, 0, 0, 2, 0, 1, 0]
+  expect app.runoff.gains[..7] == [0, 0, 0, 2, 0, 1, 0]
   if each(true, false) { app.retry_day() } else { app.next_day() }
   expect runoff.is_as_at_dawn(app.runoff)
 }

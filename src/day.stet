@@ -7,6 +7,9 @@ import ./ground { Ground, PlotIndex, plot_count }
 // A garden has had a drink once its gauge and its runoff come to this many drops.
 pub const drink = 60
 
+// Each plot's gauge and runoff together, which is what counts toward a garden's drink.
+pub type Watering = [Size; plot_count]
+
 pub const garden_count = 3
 
 // How many plots the last garden is from the first. It grows day by day, until one storm can't
@@ -48,8 +51,8 @@ pub fn Day.plant(self, edit land: Ground) {
   }
 }
 
-pub fn has_had_drink(drops: Size) -> Bool { drops >= drink }
+pub fn has_had_drink(count: Size) -> Bool { count >= drink }
 
-pub fn Day.gardens_watered(self, water: [Size; plot_count]) -> Size {
-  @gardens.count(plot => has_had_drink(water[plot]))
+pub fn Day.gardens_watered(self, watering: Watering) -> Size {
+  @gardens.count(plot => has_had_drink(watering[plot]))
 }

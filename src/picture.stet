@@ -31,7 +31,7 @@ table Mark       | glyph: Str | color: tui.Color {
   bolt_rightward | "\u{2572}" | :rgb(255, 250, 150)
 }
 
-pub fn draw(edit frame: Frame, weather: Sky, land: Ground, water: Runoff, support: ColorSupport) {
+pub fn draw(edit frame: Frame, weather: Sky, land: Ground, runoff: Runoff, support: ColorSupport) {
   if frame.columns == 0 or frame.rows == 0 { return }
 
   scene = Scene.of(weather, land)
@@ -40,7 +40,7 @@ pub fn draw(edit frame: Frame, weather: Sky, land: Ground, water: Runoff, suppor
   paints =
     Palette.at(weather.time, cell_height / cell_width, height_shown(frame) / F32(2 * frame.rows))
   var marks = marks_of(frame, scene, weather)
-  mark_trickles(edit marks, frame, scene, land, water)
+  mark_trickles(edit marks, frame, scene, land, runoff)
   for row in 0..frame.rows {
     for column in 0..frame.columns {
       x = across_at(frame, column)
@@ -145,11 +145,11 @@ fn mark_bolt(edit marks: Marks, frame: Frame, scene: Scene, bolt: Bolt) {
 }
 
 // A trickle takes the top character of the ground, so it never hides the lid, a cloud or a drop.
-fn mark_trickles(edit marks: Marks, frame: Frame, scene: Scene, land: Ground, water: Runoff) {
+fn mark_trickles(edit marks: Marks, frame: Frame, scene: Scene, land: Ground, runoff: Runoff) {
   for column in 0..frame.columns {
     across = across_at(frame, column).to_int_clamped(0, grid.columns - 1)
     side = ground.side_of(across)
-    if not water.is_trickling(ground.plot_of(across), side, land, scene.time) { continue }
+    if not runoff.is_trickling(ground.plot_of(across), side, land, scene.time) { continue }
 
     var row = 0
     while is_above_ground(frame, scene, column, row) { row += 1 }

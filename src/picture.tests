@@ -1,6 +1,7 @@
 import ./air { Air }
 import ./climate { Climate }
 import ./ground { Plot }
+import ./runoff { runoff_from, shaped }
 import ./sun
 
 const noon = sun.dusk / 2
@@ -12,10 +13,10 @@ fn drawn(
   size: (Int, Int),
   support: ColorSupport,
   land: Ground = Ground {},
-  water: Runoff = Runoff.dry(),
+  runoff: Runoff = Runoff.dry(),
 ) -> Frame {
   var frame = Frame.new(size)
-  draw(edit frame, weather, land, water, support)
+  draw(edit frame, weather, land, runoff, support)
   frame
 }
 
@@ -237,18 +238,18 @@ fn wet_halves(frame: Frame) -> List<Int> {
 }
 
 test "on any terminal, water trickles on the slopes that drops ran down, and on no others" {
-  land = runoff.shaped("01321g0010")
+  land = shaped("01321g0010")
   (count, halves) = each((0, List<Int>()), (1, [2, 4]), (2, [2, 4, 5, 7, 9]))
   size = each((48, fewest_rows), (80, 18), (131, 50))
-  water = runoff.of_shower(2, count, land, noon)
-  expect wet_halves(drawn(clear_sky(noon), size, each(ColorSupport.all), land, water)) == halves
+  runoff = runoff_from(2, count, land, noon)
+  expect wet_halves(drawn(clear_sky(noon), size, each(ColorSupport.all), land, runoff)) == halves
 }
 
 test "a trickle lies along the top of the ground, and leaves the sky as it was" {
-  land = runoff.shaped("01321g")
+  land = shaped("01321g")
   size = (each(48, 80), each(fewest_rows, 4, 18, 50))
   dry = drawn(clear_sky(noon), size, :no_color, land)
-  wet = drawn(clear_sky(noon), size, :no_color, land, runoff.of_shower(2, 2, land, noon))
+  wet = drawn(clear_sky(noon), size, :no_color, land, runoff_from(2, 2, land, noon))
   earth = places_of(`",`, dry)
   for (column, row) in places_of("≈•", wet) {
     expect earth.has((column, row)) and not earth.has((column, row - 1))
@@ -265,16 +266,16 @@ test "a trickle is gone after 5 minutes, at dusk, or once its slope is leveled" 
     (noon, noon, "21", false),
     (sun.dusk - 1, sun.dusk, "01", false),
   )
-  water = runoff.of_shower(1, 1, runoff.shaped("01"), landed)
-  frame = drawn(clear_sky(now), (80, 18), :no_color, runoff.shaped(shape), water)
+  runoff = runoff_from(1, 1, shaped("01"), landed)
+  frame = drawn(clear_sky(now), (80, 18), :no_color, shaped(shape), runoff)
   expect wet_halves(frame) == if is_seen { [2] } else { [] }
 }
 
 test "ripples move downhill" {
-  land = runoff.shaped("03")
-  water = runoff.of_shower(1, 2, land, noon)
+  land = shaped("03")
+  runoff = runoff_from(1, 2, land, noon)
   ripples = [noon, noon + steps_per_ripple]
-    .map(now => places_of("•", drawn(clear_sky(now), (96, 18), :no_color, land, water)))
+    .map(now => places_of("•", drawn(clear_sky(now), (96, 18), :no_color, land, runoff)))
     .map(places => places.map(place => place.0).sorted())
   expect ripples == [[6, 9], [8, 10]]
 }

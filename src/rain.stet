@@ -45,9 +45,12 @@ spec fn Drop.is_over(self, plot: Int) -> Bool {
   plot * plot_width * fine <= @x < (plot + 1) * plot_width * fine
 }
 
+// How many drops have landed on each plot.
+pub type Gauges = [Size; plot_count]
+
 pub type Rain {
   pub readonly drops: List<Drop> = [],
-  pub readonly gauges: [Size; plot_count] = [0; plot_count],
+  pub readonly gauges: Gauges = [0; plot_count],
   // Each drop that has landed, as it was when it met the ground. Only proofs keep this.
   pub readonly landed: ProofOnly<List<Drop>> = proof_only([]),
 }

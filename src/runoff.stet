@@ -1,5 +1,6 @@
 // Where each drop goes once its gauge has counted it. None of this changes the weather.
 import ./ground { Ground, PlotIndex, Side, plot_count }
+import ./rain { Gauges }
 import ./sun { Time }
 
 // A slope is still seen to be wet for this many steps after a drop has run down it.
@@ -37,9 +38,11 @@ spec fn destination(earlier: [Trip], land: Ground, plot: Int) -> Int {
   foot(land, plot, if goes_left { -1 } else { 1 })
 }
 
+// How many drops have run into each garden. It's 0 for every other plot.
+pub type Gains = [Size; plot_count]
+
 pub type Runoff {
-  // The drops that have run into each garden today.
-  pub readonly drops: [Size; plot_count] = [0; plot_count],
+  pub readonly gains: Gains = [0; plot_count],
   // The way that each plot's next drop will go, if it could go either.
   turns: [Side; plot_count] = [Side.left; plot_count],
   // When a drop last ran off each side of each plot. This is only for show.
@@ -49,7 +52,7 @@ pub type Runoff {
 }
   // A garden's runoff is exactly the drops that landed elsewhere and stopped in it.
   claim every plot in 0..plot_count {
-    @drops[plot] == @trips.count(trip => {
+    @gains[plot] == @trips.count(trip => {
       trip.start != plot and trip.end == plot and trip.land.plots[plot].cover is :garden
     })
   }
@@ -58,7 +61,7 @@ pub type Runoff {
   claim every plot in 0..plot_count { (@turns[plot] is :left) == is_turn_to_go_left(@trips, plot) }
 
 pub fn Runoff.dry() -> Runoff {
-  claim result.trips.is_empty() and result.drops.all(drops => drops == 0)
+  claim result.trips.is_empty() and result.gains.all(gain => gain == 0)
 
   Runoff {}
 }
@@ -66,13 +69,7 @@ pub fn Runoff.dry() -> Runoff {
 pub spec fn Runoff.trips_from(self, plot: Int) -> Int { @trips.count(trip => trip.start == plot) }
 
 // Runs off every drop that the gauges have gained.
-pub fn Runoff.drain(
-  edit self,
-  before: [Size; plot_count],
-  after: [Size; plot_count],
-  land: Ground,
-  time: Time,
-) {
+pub fn Runoff.drain(edit self, before: Gauges, after: Gauges, land: Ground, time: Time) {
   proved require every plot in 0..plot_count { before[plot] <= after[plot] }
 
   claim every plot in 0..plot_count {
@@ -81,7 +78,7 @@ pub fn Runoff.drain(
 
   claim (old @trips).is_prefix_of(@trips)
   claim every trip in @trips[(old @trips).size..] { trip.land == land }
-  claim every plot in 0..plot_count { @drops[plot] >= (old @drops)[plot] }
+  claim every plot in 0..plot_count { @gains[plot] >= (old @gains)[plot] }
 
   for plot in 0..plot_count {
     for _ in before[plot]..after[plot] { @follow_drop(plot, land, time) }
@@ -93,9 +90,9 @@ fn Runoff.follow_drop(edit self, start: PlotIndex, land: Ground, time: Time) {
   claim @trips == old @trips + [Trip { start, end: destination(old @trips, land, start), land }]
 
   // No drop waters two gardens, or one twice. One that lands in a garden is already in its gauge.
-  claim every plot in 0..plot_count { @drops[plot] >= (old @drops)[plot] }
-  claim @drops.sum() <= (old @drops).sum() + 1
-  claim if land.plots[start].cover is :garden { @drops == old @drops }
+  claim every plot in 0..plot_count { @gains[plot] >= (old @gains)[plot] }
+  claim @gains.sum() <= (old @gains).sum() + 1
+  claim if land.plots[start].cover is :garden { @gains == old @gains }
 
   var plot = start
   if choose_side(start, land, edit @turns[start]) is some(side) {
@@ -107,7 +104,7 @@ fn Runoff.follow_drop(edit self, start: PlotIndex, land: Ground, time: Time) {
       plot = ground.neighbor(plot, side)
     }
 
-    if land.plots[plot].cover is :garden { @drops[plot] += 1 }
+    if land.plots[plot].cover is :garden { @gains[plot] += 1 }
   }
 
   @trips = proof_only(@trips + [Trip { start, end: plot, land }])

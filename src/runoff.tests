@@ -15,26 +15,28 @@ pub fn shaped(shape: Str) -> Ground {
 }
 
 fn Runoff.rain_on(edit self, plot: PlotIndex, count: Size, land: Ground, time: Time = 0) {
-  var gauges: [Size; plot_count] = [5; plot_count]
+  var gauges: Gauges = [5; plot_count]
   gauges[plot] += count
   @drain([5; plot_count], gauges, land, time)
 }
 
 // Returns the runoff of so many drops that land on this plot at this time.
-pub fn of_shower(plot: PlotIndex, count: Size, land: Ground, time: Time = 0) -> Runoff {
-  var water = Runoff.dry()
-  water.rain_on(plot, count, land, time)
-  water
+pub fn runoff_from(plot: PlotIndex, count: Size, land: Ground, time: Time = 0) -> Runoff {
+  var runoff = Runoff.dry()
+  runoff.rain_on(plot, count, land, time)
+  runoff
 }
 
-pub fn is_as_at_dawn(water: Runoff) -> Bool {
-  water.drops.sum() == 0 and water.turns.all(side => side is :left) and water.last_runs.is_empty()
+pub fn is_as_at_dawn(runoff: Runoff) -> Bool {
+  runoff.gains.sum() == 0
+    and runoff.turns.all(side => side is :left)
+    and runoff.last_runs.is_empty()
 }
 
 // Returns each garden's runoff, from left to right, after 7 drops land on this plot.
 fn after_shower(shape: Str, plot: PlotIndex) -> List<Size> {
-  water = of_shower(plot, 7, shaped(shape))
-  List.filled_by(shape.size, at => at).filter(at => shape[at] == 'g').map(at => water.drops[at])
+  runoff = runoff_from(plot, 7, shaped(shape))
+  List.filled_by(shape.size, at => at).filter(at => shape[at] == 'g').map(at => runoff.gains[at])
 }
 
 test after_shower {
@@ -56,20 +58,20 @@ test after_shower {
 }
 
 test "each plot keeps its own turn, which only a drop that could go either way advances" {
-  var water = Runoff.dry()
-  water.rain_on(1, 1, shaped("g1g1g"))
-  water.rain_on(3, 1, shaped("g1g1g"))
-  expect water.drops[..5] == [1, 0, 1, 0, 0]
+  var runoff = Runoff.dry()
+  runoff.rain_on(1, 1, shaped("g1g1g"))
+  runoff.rain_on(3, 1, shaped("g1g1g"))
+  expect runoff.gains[..5] == [1, 0, 1, 0, 0]
 
   // These stay, go the only way that they can, or pass over the plot.
   (plot, shape) = each((1, "g0"), (1, "01111"), (1, "11000"), (2, "01200"))
-  water.rain_on(plot, 1, shaped(shape))
-  water.rain_on(1, 1, shaped("g1g1g"))
-  expect water.drops[..5] == [1, 0, 2, 0, 0]
+  runoff.rain_on(plot, 1, shaped(shape))
+  runoff.rain_on(1, 1, shaped("g1g1g"))
+  expect runoff.gains[..5] == [1, 0, 2, 0, 0]
 }
 
 // A slow version of the rules that README.md and NOTES.md give. It shares no code with Runoff.
-type Model { runoff: List<Int> = List.filled(16, 0), forks: List<Int> = [] }
+type Model { gains: List<Int> = List.filled(16, 0), forks: List<Int> = [] }
 
 fn Model.land_drop(edit self, start: Int, land: Ground) {
   // The ground is laid out three times, so that plots 16 and 1 are neighbors.
@@ -82,7 +84,7 @@ fn Model.land_drop(edit self, start: Int, land: Ground) {
 
   for way in ways {
     while heights[at + way] < heights[at] { at += way }
-    if land.plots[at % 16].cover is :garden { @runoff[at % 16] += 1 }
+    if land.plots[at % 16].cover is :garden { @gains[at % 16] += 1 }
   }
 }
 
@@ -93,16 +95,16 @@ type Step = shower(Near, Few) | work(Near, Work)
 
 test "runoff agrees with a slow model, however the ground is worked" (steps: List<Step>) {
   var land = shaped(each("21g000000000g123", "g121000000000g13", "1g3g0000000000g2"))
-  var water = Runoff.dry(), model = Model {}
+  var runoff = Runoff.dry(), model = Model {}
   for step in steps {
     match step {
       :work(near, work) => land.work_on(near.floor_mod(16), work)
       :shower(near, count) => {
-        water.rain_on(near.floor_mod(16), count, land)
+        runoff.rain_on(near.floor_mod(16), count, land)
         for _ in 0..count { model.land_drop(near.floor_mod(16), land) }
       }
     }
 
-    expect water.drops.map(drops => Int(drops)) == model.runoff
+    expect runoff.gains.map(gain => Int(gain)) == model.gains
   }
 }

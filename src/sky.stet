@@ -32,7 +32,7 @@ pub type Sky {
 // The same seed and the same ground always give the same day.
 pub fn Sky.at_dawn(today: Climate, seed: Int) -> Sky {
   claim result.time == 0 and result.rain.drops.is_empty()
-  claim every drops in result.rain.gauges { drops == 0 }
+  claim every count in result.rain.gauges { count == 0 }
 
   dawn = today.dawn_air()
   Sky {

@@ -1,10 +1,12 @@
 // The rows below the picture: each plot's symbol and marks, the cursor, the gauges and the runoff.
 import shading
 import extra/tui { Frame, Style }
-import ./day
+import ./day { Watering }
 import ./ground { Cover, Ground, PlotIndex, Side, plot_count }
 import ./palette
 import ./picture
+import ./rain { Gauges }
+import ./runoff { Gains }
 
 // Each plot needs room for its symbol and the cursor's brackets.
 pub const min_width = 3 * plot_count
@@ -32,7 +34,7 @@ fn start_of(plot: Int, width: Size) -> Int {
   (2 * plot * width + plot_count - 1) / (2 * plot_count)
 }
 
-pub fn draw_plots(edit frame: Frame, land: Ground, water: [Size; plot_count], cursor: PlotIndex) {
+pub fn draw_plots(edit frame: Frame, land: Ground, watering: Watering, cursor: PlotIndex) {
   for index, plot in land.plots {
     (start, end) = (start_of(index, frame.columns), start_of(index + 1, frame.columns))
     color = palette.cover_color(plot.cover)
@@ -46,7 +48,7 @@ pub fn draw_plots(edit frame: Frame, land: Ground, water: [Size; plot_count], cu
       frame.put(
         column,
         0,
-        if is_edge { " " } else { symbol(plot.cover, day.has_had_drink(water[index])) },
+        if is_edge { " " } else { symbol(plot.cover, day.has_had_drink(watering[index])) },
         style,
       )
     }
@@ -65,14 +67,10 @@ pub fn draw_plots(edit frame: Frame, land: Ground, water: [Size; plot_count], cu
 pub data Reading { text: Text, column: Int, line: Size }
 
 // Places every gauge, and below them all, the runoff of each garden that has some.
-pub fn readings(
-  gauges: [Size; plot_count],
-  runoff: [Size; plot_count],
-  width: Size,
-) -> List<Reading> {
-  counts = place(gauges.map(drops => "{drops}"), width, first_line: 0)
-  gains = runoff.map(drops => if drops == 0 { "" } else { "+{drops}" })
-  counts + place(gains, width, first_line: line_count(counts))
+pub fn readings(gauges: Gauges, gains: Gains, width: Size) -> List<Reading> {
+  counts = place(gauges.map(count => "{count}"), width, first_line: 0)
+  pluses = gains.map(gain => if gain == 0 { "" } else { "+{gain}" })
+  counts + place(pluses, width, first_line: line_count(counts))
 }
 
 // Centers each number below its plot. One that would touch its neighbor goes on a lower line, so

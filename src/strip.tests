@@ -4,14 +4,10 @@ import ./player { Player, plot_row, up }
 
 type Width = Int where min_width <= it <= 300
 
-const no_runoff: [Size; plot_count] = [0; plot_count]
+const no_gains: Gains = [0; plot_count]
 
-fn gauge_lines(
-  gauges: [Size; plot_count],
-  width: Size,
-  runoff: [Size; plot_count] = no_runoff,
-) -> List<Text> {
-  placed = readings(gauges, runoff, width)
+fn gauge_lines(gauges: Gauges, width: Size, gains: Gains = no_gains) -> List<Text> {
+  placed = readings(gauges, gains, width)
   var frame = Frame.new((width, line_count(placed)))
   draw_gauges(edit frame, placed)
   frame.text().lines().map(line => "{line.trim_end()}")
@@ -36,9 +32,9 @@ test "a plot is marked at each edge that it drains over, even at the edge of the
 }
 
 test "a garden flowers once it has had a drink" {
-  var frame = Frame.new((80, 1)), gauges: [Size; plot_count] = [0; plot_count]
-  (gauges[0], gauges[1]) = (59, 60)
-  draw_plots(edit frame, Ground { plots: [Plot { cover: :garden }; plot_count] }, gauges, 9)
+  var frame = Frame.new((80, 1)), watering: Watering = [0; plot_count]
+  (watering[0], watering[1]) = (59, 60)
+  draw_plots(edit frame, Ground { plots: [Plot { cover: :garden }; plot_count] }, watering, 9)
   expect frame.text().starts_with(" iii  ✿✿✿  iii ")
 }
 
@@ -54,11 +50,11 @@ test "numbers that don't fit side by side take turns" {
   ]
 }
 
-test "every gauge can be read in full" (gauges: [Size; plot_count], width: Width) {
+test "every gauge can be read in full" (gauges: Gauges, width: Width) {
   lines = gauge_lines(gauges, width)
   shown = lines.flat_map(line => line.words().map(word => word.to_int() else -1))
-  expect shown.sorted() == gauges.map(drops => Int(drops)).sorted()
-  for plot, reading in readings(gauges, no_runoff, width) {
+  expect shown.sorted() == gauges.map(count => Int(count)).sorted()
+  for plot, reading in readings(gauges, no_gains, width) {
     expect lines[reading.line][reading.column..].starts_with("{gauges[plot]}")
     expect reading.column < start_of(plot + 1, width)
     expect reading.column + reading.text.size > start_of(plot, width)
@@ -66,13 +62,13 @@ test "every gauge can be read in full" (gauges: [Size; plot_count], width: Width
 }
 
 test "a garden's runoff is below its gauge" {
-  gauges: [Size; plot_count] = [0, 0, 157, 222, 307, 0, 233, 524, 54, 1, 10, 14, 0, 0, 0, 0]
-  runoff: [Size; plot_count] = [0, 0, 0, 232, 0, 153, 262, 0, 0, 0, 0, 0, 0, 0, 0, 0]
-  expect gauge_lines(gauges, 80, runoff) == [
+  gauges: Gauges = [0, 0, 157, 222, 307, 0, 233, 524, 54, 1, 10, 14, 0, 0, 0, 0]
+  gains: Gains = [0, 0, 0, 232, 0, 153, 262, 0, 0, 0, 0, 0, 0, 0, 0, 0]
+  expect gauge_lines(gauges, 80, gains) == [
     "  0    0   157  222  307   0   233  524  54    1   10   14    0    0    0    0",
     "               +232      +153 +262",
   ]
-  expect gauge_lines(gauges, 48, runoff) == [
+  expect gauge_lines(gauges, 48, gains) == [
     " 0  0 157   307 0 233   54  1 10 14  0  0  0  0",
     "         222         524",
     "        +232  +153",
@@ -81,14 +77,14 @@ test "a garden's runoff is below its gauge" {
 }
 
 test "all runoff can be read in full, and leaves the gauges as they were" (
-  gauges: [Size; plot_count],
-  runoff: [Size; plot_count],
+  gauges: Gauges,
+  gains: Gains,
   width: Width,
 ) {
-  (above, lines) = (gauge_lines(gauges, width), gauge_lines(gauges, width, runoff))
+  (above, lines) = (gauge_lines(gauges, width), gauge_lines(gauges, width, gains))
   expect lines[..above.size] == above and not lines.has("")
   shown = lines[above.size..].flat_map(line => line.words().map(word => "{word}"))
-  expect shown.sorted() == runoff.filter(drops => drops > 0).map(drops => "+{drops}").sorted()
+  expect shown.sorted() == gains.filter(gain => gain > 0).map(gain => "+{gain}").sorted()
 }
 
 test "the smallest window shows every gauge in full, even after a deluge" {

@@ -42,9 +42,9 @@ fn show_game(app: App, columns: Size, rows: Size, support: ColorSupport) {
   ui.canvas((edit frame) => picture.draw(edit frame, app.sky, app.ground, app.runoff, support))
   ui.canvas(
     height: :fixed(1),
-    (edit frame) => strip.draw_plots(edit frame, app.ground, app.water(), app.cursor),
+    (edit frame) => strip.draw_plots(edit frame, app.ground, app.watering(), app.cursor),
   )
-  readings = strip.readings(app.sky.rain.gauges, app.runoff.drops, columns)
+  readings = strip.readings(app.sky.rain.gauges, app.runoff.gains, columns)
   ui.canvas(
     height: :fixed(strip.line_count(readings)),
     (edit frame) => strip.draw_gauges(edit frame, readings),

@@ -131,7 +131,7 @@ test "a cramped window shows every number, the lid and the ground, and then what
   counts: List<Size> =
     List.filled_by(ground.plot_count, plot => if plot < 8 { least + 2 * plot } else { 0 })
   game = app.drenched("001g1gg1", counts, time: sun.dusk - 1)
-  gains = [least + 6, least / 2 + 4, least / 2 + 7].map(drops => "+{drops}")
+  gains = [least + 6, least / 2 + 4, least / 2 + 7].map(gain => "+{gain}")
   for size in [(48, 12), (48, 13), (49, 12), (55, 12), (64, 12), (78, 12), (80, 12), (80, 24)] {
     var player = Player(size, :no_color, game)
     screen = player.screen()

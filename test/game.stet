@@ -10,7 +10,7 @@ fn prepared_ground_wins_the_day() {
   while not player.game.sky.is_dusk() {
     player.wait()
     verify(
-      player.gauges() == player.game.sky.rain.gauges.map(drops => Int(drops)),
+      player.gauges() == player.game.sky.rain.gauges.map(count => Int(count)),
       "the screen shows every gauge's count",
     )
   }

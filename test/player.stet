@@ -150,7 +150,7 @@ fn Player.numbers_in(self, rows: [Str]) -> List<(Int, Text)> {
   numbers.sorted()
 }
 
-pub fn Player.is_dry(self) -> Bool { @gauges().all(drops => drops == 0) }
+pub fn Player.is_dry(self) -> Bool { @gauges().all(count => count == 0) }
 
 // Returns the line below the gauges, however it's wrapped.
 pub fn Player.line(self) -> Text {
