@@ -1,6 +1,7 @@
 // Plays whole first days through the real view, and reads the result off the screen.
 import ./first_storm
 import ./helpers { verify }
+import ./keys { right }
 import ./player { Player }
 
 fn prepared_ground_wins_the_day() {
@@ -30,6 +31,13 @@ fn prepared_ground_wins_the_day() {
   )
 }
 
+fn the_example_in_the_readme_runs_as_shown() {
+  var player = Player(first_storm.seed, "")
+  player.work_on([8], "f" + "{right}p".repeat(10) + "{right}f{right}{right}f" + "s ")
+  player.finish_day(first_storm.gauges_at_dusk)
+  verify(player.screen.count("✿✿✿") == 3, "all three gardens are in flower")
+}
+
 fn dusk_stands_still_until_a_retry() {
   var player = Player(first_storm.seed, first_storm.covers)
   dawn = copy player.screen
@@ -53,5 +61,6 @@ fn dusk_stands_still_until_a_retry() {
 
 fn main() {
   prepared_ground_wins_the_day()
+  the_example_in_the_readme_runs_as_shown()
   dusk_stands_still_until_a_retry()
 }
