@@ -4,10 +4,9 @@
 import exec
 import ./helpers { verify }
 import ./keys
-import ./tty { Tty }
+import ./tty { Tty, on_terminal }
 
-fn the_options_need_no_terminal() {
-  program = Env.get("PROGRAM") else panic("PROGRAM isn't set")
+fn the_options_need_no_terminal(program: Setting) {
   refused = exec.run("{program} --seed x", timeout: 10s)
   verify(
     refused.status is :exited(2)
@@ -17,8 +16,8 @@ fn the_options_need_no_terminal() {
   verify(exec.output("{program} --help", timeout: 10s).contains("--seed N"), "--help lists --seed")
 }
 
-fn a_game_starts_runs_and_quits() {
-  var tty = Tty(seed: none, has_true_color: false, replies: false)
+fn a_game_starts_runs_and_quits(program: Setting) {
+  var tty = Tty(exec.start("{program}", on_terminal()), replies: false)
 
   // The first plot is never a garden.
   tty.lay("f")
@@ -33,6 +32,7 @@ fn a_game_starts_runs_and_quits() {
 }
 
 fn main() {
-  the_options_need_no_terminal()
-  a_game_starts_runs_and_quits()
+  program = Env.get("PROGRAM") else panic("PROGRAM isn't set")
+  the_options_need_no_terminal(program)
+  a_game_starts_runs_and_quits(program)
 }

@@ -1,9 +1,10 @@
 // Plays the first storm in the built program, stalls it, and times its news by the real clock.
+import exec
 import tasks
 import ./first_storm
 import ./helpers { verify }
 import ./keys
-import ./tty { Tty }
+import ./tty { Tty, on_terminal }
 import ./wording
 
 // These are rows of the Tty's screen, on a day with no runoff.
@@ -18,7 +19,17 @@ pub type TimedStorm { pub readonly tty: Tty, told: List<Told> = [] }
 
 // Lays the ground, and then presses these keys.
 pub fn TimedStorm.new(typed: Str, replies: Bool) -> TimedStorm {
-  tty = Tty(first_storm.seed, has_true_color: true, replies: replies)
+  program = Env.get("PROGRAM") else panic("PROGRAM isn't set")
+  options = exec.Start {
+    ..on_terminal(),
+    settings: [
+      exec.EnvVar { name: "TERM", value: "xterm-256color" },
+      exec.EnvVar { name: "COLORTERM", value: "truecolor" },
+    ],
+    inherits: false,
+  }
+
+  tty = Tty(exec.start("{program} --seed 1", options), replies)
   tty.lay(first_storm.covers)
   tty.press(typed)
   TimedStorm { tty }

@@ -19,32 +19,14 @@ pub type Tty {
   pub readonly screen: Text = "",
 }
 
-// Starts a game, and waits for its first frame.
-pub fn Tty.new(seed: Int?, has_true_color: Bool, replies: Bool) -> Tty {
-  program = Env.get("PROGRAM") else panic("PROGRAM isn't set")
-  var options = exec.Start {
-    input: :terminal,
-    output: :terminal,
-    rows,
-    columns,
-    input_permit: exec.any_input(),
-  }
+// Returns the options that give a child its terminal.
+pub fn on_terminal() -> exec.Start {
+  exec.Start { input: :terminal, output: :terminal, rows, columns, input_permit: exec.any_input() }
+}
 
-  if has_true_color {
-    options.inherits = false
-    options.settings = [
-      exec.EnvVar { name: "TERM", value: "xterm-256color" },
-      exec.EnvVar { name: "COLORTERM", value: "truecolor" },
-    ]
-  }
-
-  command: exec.Command = if seed is some(number) {
-    "{program} --seed {number}"
-  } else {
-    "{program}"
-  }
-
-  :started(child) = exec.start(command, options) else panic("it didn't start")
+// Waits for the first frame of a game that was started with those options.
+pub fn Tty.new(take start: exec.StartResult, replies: Bool) -> Tty {
+  :started(child) = take start else panic("it didn't start")
   var tty = Tty { child, replies }
   tty.wait_for("Plot {starting_plot}:")
   tty
