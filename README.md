@@ -42,7 +42,7 @@ A hill draws bubbles to it, and can drain its rain into a garden. A drop is coun
 A drop that runs into a garden is that garden's runoff, and any other soaks away. Runoff shows below the garden's gauge, as in `+153`, and counts toward its 60 drops. The marks `<` and `>` show which way a plot drains, and `≈•≈` is water trickling down a slope.
 
 ### The news
-The line below the gauges tells of the sunshine, the first puffs, an early shower, the breakthrough and the storm's cold outflow. Each piece stays for at least five seconds of running weather, and whatever happens meanwhile waits its turn. Only the puffs give way sooner, at the first drop in a gauge. Dusk or a new dawn replaces the news at once.
+The line below the gauges tells of the sunshine, the first puffs, an early shower, the breakthrough and the storm's cold outflow. Each piece stays for at least five seconds of running weather, and whatever happens meanwhile waits its turn, in order. Only the puffs give way sooner, at the first drop in a gauge. Dusk or a new dawn replaces the news at once.
 
 ## Limits
 The breakthrough and the outflow have no sharp edges, so each goes by one simple rule, which can be wrong on a borderline day.
@@ -61,9 +61,9 @@ These proofs are about what happens inside the game. Drawing it on the screen is
 - **Water** is neither made nor lost, apart from what the ground and the wider sky give and take. Each drop is water that a cloud gave up. How much the ground and the wider sky give is only tested.
 - **Each gauge** holds exactly the number of drops that have landed in its plot since dawn. The path that a drop falls along, and the shape of the hills, are only tested.
 - **Runoff** follows the rules above just once for each drop, over the ground as it is when the drop lands. The score counts the gardens whose gauge and runoff come to 60, and neither number goes down before the next dawn.
-- **A retry** starts from the day's untouched sky, with the same ground. The next day's gardens and sky depend only on the seed and its number. Planting those gardens, and that `--seed` is used, are only tested.
+- **A retry** starts from the day's untouched sky, with the same ground. The next day's gardens and sky depend only on the seed and its number, and the weather reads no clock and no other luck. Planting those gardens, and that `--seed` is used, are only tested.
 - **A day is left** only if it's over and won, or you answer `y`. The weather waits for your answer, and staying changes nothing. That `n` asks, and that other keys close the question and reach nothing behind it, are only tested.
-- **The news** never says that puffs only shade the ground while a gauge holds a drop, and never tells of a shower while none does. Each piece gets its five seconds as described above, counted in the game's beats, and the outflow is only told after the breakthrough. A breakthrough needs more than a trace of cloud well above the lid. That this cloud can be seen, that towers, puffs and outflows are noticed, that the news comes in the order that it happened, and that the beats keep real time, are only tested.
+- **The news** never says that puffs only shade the ground while a gauge holds a drop, and never tells of a shower while none does. Each piece gets its five seconds as described above, counted in the game's beats, and the outflow is only told after the breakthrough. A breakthrough needs more than a trace of cloud well above the lid. That this cloud can be seen, that towers, puffs and outflows are noticed, that the news comes in the order that it happened, and that the beats keep real time, are only tested. So are the line's other words and numbers.
 
 ## What's only tested
 - **The ground decides the weather.** On a few seeds, the lid stops the puffs over a meadow, and prepared ground grows a storm. On one layout, a second storm starts only if the first one's rain chills the air. It isn't promised that every day can be won.

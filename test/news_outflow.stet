@@ -41,7 +41,8 @@ fn a_cool_hollow_is_no_outflow() {
   player.read_next("16:05", shower)
   player.read_next("16:30", breakthrough("16:05"))
 
-  // At 17:45 a drop falls into air that has been lying cool over plot 13 since 16:05.
+  // Nothing is told at 17:45, when a drop falls into air that has lain cool over plot 13 since
+  // 16:05.
   player.read_next("18:30", outflow("18:30"))
   player.finish_day([0, 0, 0, 0, 0, 0, 85, 0, 67, 0, 0, 28, 1, 241, 12, 0])
 }

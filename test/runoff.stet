@@ -9,7 +9,7 @@ fn has_trickle(player: Player) -> Bool {
   player.screen.contains("≈") or player.screen.contains("•")
 }
 
-// The ground that README.md says wins by runoff.
+// With the first storm's fields raised once, the garden in plot 6 gets only runoff.
 const hills = [3, 5, 8]
 const hilly_gauges = [0, 0, 157, 222, 307, 0, 233, 524, 54, 1, 10, 14, 0, 0, 0, 0]
 const hilly_runoff = "4:+232 6:+153 7:+262"
